@@ -1,0 +1,3 @@
+// Reads a folder of breakdown sheets, and writes a stripboard file.
+
+pub module
