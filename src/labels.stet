@@ -1,0 +1,43 @@
+// Scene numbers and element IDs: how they're spelled, and how they're ordered.
+
+import unicode
+
+// A run of digits, or of other characters. Runs of digits come first, and the shorter of two comes
+// before the longer, which puts 9 before 10 however many digits there are.
+pub data Run { is_text: Bool, digit_count: Int, bytes: List<u8> }
+
+pub Run is Ordered
+
+// Returns the standard spelling of a scene number or an ID, so that 012a and 12A are the same one.
+// Returns none for anything but one word. In a board's file, a comma would split it in two, and a #
+// could turn its line into a comment.
+pub fn parse(text: Str) -> Text? {
+  if text.is_empty() or text.chars.any(c => c.is_space() or c == ',' or c == '#') { return none }
+
+  upper = unicode.nfc(unicode.upper(text))
+  (prefix, number) = split_at_first_digit(upper)
+  (zeros, rest) = unicode.split_prefix_where(number, c => c == '0')
+  is_zero = not zeros.is_empty() and not starts_with_digit(rest)
+  "{prefix}{if is_zero { "0" } else { "" }}{rest}"
+}
+
+// Returns a key that sorts 2 before 10, and P2 before P10.
+pub fn natural_key(label: Str) -> List<Run> {
+  label.bytes.chunks_by(byte => byte.is_digit()).map(run => {
+    digit_count = run.count(byte => byte.is_digit())
+    Run { is_text: digit_count == 0, digit_count, bytes: run }
+  })
+}
+
+// Returns a key that sorts scenes as a script does. A scene that's inserted before 12 is A12, and
+// one that's inserted after it is 12A.
+pub fn script_key(scene_number: Str) -> (List<Run>, Bool, Text) {
+  (prefix, number) = split_at_first_digit(scene_number)
+  (natural_key(number), prefix.is_empty(), prefix)
+}
+
+fn split_at_first_digit(text: Str) -> (Str, Str) {
+  unicode.split_prefix_where(text, c => c is not '0'..='9')
+}
+
+fn starts_with_digit(text: Str) -> Bool { text.get(0) is some(byte) and byte.is_digit() }
