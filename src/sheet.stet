@@ -1,0 +1,125 @@
+// Reads the text of one breakdown sheet. README.md describes the format.
+
+import unicode
+import ./element { Category, Element }
+import ./labels
+import ./scene { Eighths, Scene, Setting, Time }
+
+// `file` is the sheet's path inside the folder.
+pub data Sheet { file: Text, scene: Scene, elements: List<Element> }
+
+// What every sheet has to say exactly once.
+pub type Field = scene | eighths | setting | time
+
+pub type Mistake =
+  | unknown_line
+  | control_character
+  | missing(Field)
+  | repeated(Field)
+  | invalid(Field)
+  | invalid_element
+
+// `line` counts from 1, and is none if the mistake is a missing field.
+pub data BadSheet { file: Text, line: Int?, mistake: Mistake }
+
+table hint(field: Field) -> Str {
+  :scene   => "one word without , or #, such as 12A"
+  :eighths => "a whole number of eighths, such as 11"
+  :setting => "INT or EXT"
+  :time    => "DAY or NIGHT"
+}
+
+pub Mistake is Shown {
+  fn text(self) -> Text {
+    match self {
+      :unknown_line => "expected Scene:, Eighths:, Setting:, Time:, Cast:, Prop: or Vehicle:"
+      :control_character => "the line has a control character"
+      :missing(field) => "the {field.name} line is missing"
+      :repeated(field) => "the sheet already has a line for {field.name}"
+      :invalid(field) => "{field.name} must be {hint(field)}"
+      :invalid_element => "expected a one-word ID without , or # and a name, as in P4 = Brass key"
+    }
+  }
+}
+
+pub BadSheet is Shown {
+  fn text(self) -> Text {
+    if @line is some(line) { "{@file}:{line}: {@mistake}" } else { "{@file}: {@mistake}" }
+  }
+}
+
+// What the lines so far have said.
+type Draft {
+  number: Text? = none,
+  eighths: Eighths? = none,
+  setting: Setting? = none,
+  time: Time? = none,
+  elements: List<Element> = [],
+}
+
+pub fn parse(file: Str, text: Str) -> Sheet {
+  var draft = Draft {}
+
+  // A lone CR ends a line too, or a comment could hide the lines after it.
+  for index, line in text.replace("\r\n", "\n").replace("\r", "\n").lines() {
+    draft.add_line(line) catch mistake { fail BadSheet { file, line: index + 1, mistake } }
+  }
+
+  scene = draft.scene() catch mistake { fail BadSheet { file, line: none, mistake } }
+  Sheet { file, scene, elements: draft.elements }
+}
+
+fn Draft.add_line(edit self, typed: Str) {
+  line = unicode.words(typed).join(" ")
+  if line.is_empty() or line.starts_with("#") { return }
+  if line.chars.any(c => unicode.category(c) is :control) { fail Mistake.control_character }
+
+  // An unknown line is refused, since skipping a misspelled one would leave a prop off the board.
+  (label, some(rest)) = line.cut(':') else fail Mistake.unknown_line
+  key = label.trim().lower_ascii()
+  value = rest.trim()
+  if Category.from_name(key) is some(category) {
+    @elements.push(parse_element(category, value) else fail Mistake.invalid_element)
+    return
+  }
+
+  field = Field.from_name(key) else fail Mistake.unknown_line
+  match field {
+    :scene => set_once(edit @number, field, labels.parse(value))
+    :eighths => set_once(edit @eighths, field, parse_eighths(value))
+    :setting => set_once(edit @setting, field, parse_setting(value))
+    :time => set_once(edit @time, field, Time.from_name(value.lower_ascii()))
+  }
+}
+
+fn Draft.scene(self) -> Scene {
+  Scene {
+    number: @number else fail Mistake.missing(:scene),
+    eighths: @eighths else fail Mistake.missing(:eighths),
+    setting: @setting else fail Mistake.missing(:setting),
+    time: @time else fail Mistake.missing(:time),
+  }
+}
+
+fn set_once<T: Owned>(edit slot: T?, field: Field, take parsed: T?) {
+  if slot is not none { fail Mistake.repeated(field) }
+  if parsed is none { fail Mistake.invalid(field) }
+  slot = parsed
+}
+
+fn parse_eighths(value: Str) -> Eighths? { try value.bytes.parse_digits(10) }
+
+fn parse_setting(value: Str) -> Setting? {
+  match value.lower_ascii() {
+    "int" | "int." | "interior" => :interior
+    "ext" | "ext." | "exterior" => :exterior
+    else => none
+  }
+}
+
+// Without the =, a forgotten ID would turn "Old Tom" into Tom with the ID OLD.
+fn parse_element(category: Category, value: Str) -> Element? {
+  (id, some(name)) = value.cut('=') else return none
+  if name.is_blank() { return none }
+  Element { id: try labels.parse(id.trim()), category, name: name.trim() }
+}

@@ -1,0 +1,87 @@
+const header = "Scene: 12A\nEighths: 11\nSetting: INT\nTime: NIGHT\n"
+
+// Returns the message for a sheet that's refused.
+fn refusal(text: Str) -> Text {
+  _ = parse("a.txt", text) catch e { return "{e}" }
+  "accepted"
+}
+
+test "a sheet gives a scene and its elements" {
+  sheet = parse("a.txt", header + "Cast: 1 = Mara\nProp: P4 = Key: brass, #2\nVehicle: V1 = Van")
+  expect sheet.file == "a.txt"
+  expect sheet.scene == Scene { number: "12A", eighths: 11, setting: :interior, time: :night }
+  expect sheet.elements == [
+    Element { id: "1", category: :cast, name: "Mara" },
+    Element { id: "P4", category: :prop, name: "Key: brass, #2" },
+    Element { id: "V1", category: :vehicle, name: "Van" },
+  ]
+}
+
+test "order, case, spacing, comments and line endings don't matter" {
+  lines = [
+    "\u{feff}# Draft 3",
+    "cast :\t01=  Old\u{a0}Tom ",
+    "",
+    "TIME:night",
+    "  setting: Int.",
+    "eighths: 011",
+    "scene: 12a",
+  ]
+  text = lines.join(each("\n", "\r\n", "\r"))
+  expect parse("a.txt", text) == parse("a.txt", header + "Cast: 1 = Old Tom")
+}
+
+test "a setting can be written in full" {
+  expect parse("a.txt", header.replace("INT", "Interior")).scene.setting == :interior
+  exterior = each("EXT", "ext.", "Exterior")
+  expect parse("a.txt", header.replace("INT", exterior)).scene.setting == :exterior
+}
+
+test "each field has to be there exactly once" {
+  field = each(Field.all)
+  line = header.lines()[Int(field)]
+  expect refusal(header.replace(line, "")) == "a.txt: the {field.name} line is missing"
+  expect refusal(header + line) == "a.txt:5: the sheet already has a line for {field.name}"
+}
+
+test "a length is a whole number of eighths" {
+  expect parse("a.txt", header.replace("11", "0")).scene.eighths == 0
+  length = each("", "-1", "1 3/8", "1.5", "9223372036854775808")
+  expect refusal(header.replace("11", length))
+    == "a.txt:2: eighths must be a whole number of eighths, such as 11"
+}
+
+test "a value that has no color is refused" {
+  expect refusal(header.replace("INT", "INT/EXT")) == "a.txt:3: setting must be INT or EXT"
+  expect refusal(header.replace("NIGHT", "DUSK")) == "a.txt:4: time must be DAY or NIGHT"
+}
+
+test "a sheet is for one scene" {
+  expect parse("a.txt", header.replace("12A", each("", "12, 13", "12 13"))) fails BadSheet {
+    line: 1,
+    mistake: :invalid(:scene),
+    ..,
+  }
+}
+
+test "no line is skipped for being wrong" {
+  expect parse("a.txt", header + each("Porp: P4 = Key", "Brass key")) fails BadSheet {
+    line: 5,
+    mistake: :unknown_line,
+    ..,
+  }
+}
+
+test "an element needs an ID and a name" {
+  line = each("Cast:", "Cast: Old Tom", "Cast: 1 =", "Cast: = Mara", "Cast: 1, 2 = Twins")
+  expect parse("a.txt", header + line) fails BadSheet { line: 5, mistake: :invalid_element, .. }
+}
+
+test "a control character can't reach the board" {
+  expect refusal(header + "Cast: 1 = \u{1b}[2J") == "a.txt:5: the line has a control character"
+}
+
+test "any text after a valid sheet leaves its scene alone, or is refused" (text: Text) {
+  sheet = parse("a.txt", header + text) catch _ { return }
+  expect sheet.scene == parse("a.txt", header).scene
+}
