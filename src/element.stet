@@ -11,3 +11,6 @@ pub type Identity = (Category, Text)
 
 // Names are typed by hand, so "MARA" and "Mara" are one person.
 pub fn Element.identity(self) -> Identity { (@category, unicode.name_key(@name)) }
+
+// Describes the element for a message, as in: prop "Brass key".
+pub fn Element.description(self) -> Text { "{@category.name} \"{@name}\"" }
