@@ -1,41 +1,37 @@
-import ./sheet as sheets
-
-fn sheet(number: Str, elements: Str) -> Sheet {
-  sheets.parse("{number}.txt", "Scene: {number}\nEighths: 8\nSetting: INT\nTime: DAY\n{elements}")
-}
+import ./samples { sample }
 
 fn report(all: [Sheet]) -> Text {
   if find(all) is some(conflict) { "{conflict}" } else { "none" }
 }
 
 test "one ID for two elements names both sheets" {
-  all = [sheet("1", "Cast: 1 = Mara"), sheet("2", "Cast: 2 = Tom"), sheet("3", "Cast: 1 = Ines")]
+  all = [sample("1", "Cast: 1 = Mara"), sample("2", "Cast: 2 = Tom"), sample("3", "Cast: 1 = Ines")]
   expect report(all) == `ID 1 is cast "Mara" in 1.txt, but cast "Ines" in 3.txt`
 }
 
 test "two IDs for one element names both sheets" {
-  all = [sheet("1", "Prop: P1 = Key"), sheet("2", ""), sheet("3", "Prop: P2 = KEY")]
+  all = [sample("1", "Prop: P1 = Key"), sample("2"), sample("3", "Prop: P2 = KEY")]
   expect report(all) == `prop "Key" has ID P1 in 1.txt, but ID P2 in 3.txt`
 }
 
 test "a sheet can conflict with itself" {
-  expect report([sheet("1", "Cast: 1 = Mara\nCast: 1 = Tom")])
+  expect report([sample("1", "Cast: 1 = Mara\nCast: 1 = Tom")])
     == `ID 1 is cast "Mara" in 1.txt, but cast "Tom" in 1.txt`
 }
 
 test "the categories share their IDs, but not their names" {
-  expect report([sheet("1", "Prop: 1 = Bike"), sheet("2", "Vehicle: 1 = Bike")])
+  expect report([sample("1", "Prop: 1 = Bike"), sample("2", "Vehicle: 1 = Bike")])
     == `ID 1 is prop "Bike" in 1.txt, but vehicle "Bike" in 2.txt`
-  expect report([sheet("1", "Prop: 1 = Bike"), sheet("2", "Vehicle: 2 = Bike")]) == "none"
+  expect report([sample("1", "Prop: 1 = Bike"), sample("2", "Vehicle: 2 = Bike")]) == "none"
 }
 
 test "a name's case and encoding don't make another element, but an accent does" {
-  first = sheet("1", "Cast: 1 = Ren\u{e9}e")
-  expect report([first, sheet("2", "Cast: 01 = RENE\u{301}E")]) == "none"
-  expect find([first, sheet("2", "Cast: 1 = Renee")]) is some(:one_id_for_two_elements(_, _))
+  first = sample("1", "Cast: 1 = Ren\u{e9}e")
+  expect report([first, sample("2", "Cast: 01 = RENE\u{301}E")]) == "none"
+  expect find([first, sample("2", "Cast: 1 = Renee")]) is some(:one_id_for_two_elements(_, _))
 }
 
 test "a scene can't have two sheets" {
-  expect report([sheet("12a", ""), sheet("2", ""), sheet("012A", "")])
+  expect report([sample("12a"), sample("2"), sample("012A")])
     == "scene 12A is on both 12a.txt and 012A.txt"
 }
