@@ -19,3 +19,64 @@ test "a total that doesn't fit is refused" {
   expect build([longest, sample("2", eighths: 0)]).total_eighths == Int.max_value()
   expect build([longest, sample("2", eighths: 1)]) fails TooLong {}
 }
+
+fn table_of(sheets: [Sheet]) -> List<Text> {
+  build(sheets).element_table().map(row => {
+    "{row.element.id} {row.element.name}: {row.scenes.join(" ")}"
+  })
+}
+
+test "the table is in order of category and ID, and lists scenes in script order" {
+  sheets = [
+    sample("10", "Vehicle: 1 = Van\nCast: 10 = TOM\nProp: P1 = Key"),
+    sample("3"),
+    sample("9", "Cast: 10 = Tom\nCast: 2 = Mara"),
+  ]
+  expect table_of(sheets) == ["2 Mara: 9", "10 Tom: 9 10", "P1 Key: 10", "1 Van: 10"]
+}
+
+test "an element that a sheet lists twice is linked once" {
+  expect table_of([sample("1", "Cast: 1 = Mara\nCast: 1 = MARA")]) == ["1 Mara: 1"]
+}
+
+// With so few IDs and names, generated sheets often share elements, and often conflict.
+type Few = Int where 0 <= it <= 2
+type Plan { eighths: u8, cast: List<(Few, Few)> }
+
+// Scene n is the nth plan. The sheets come in reverse, so that the board has to sort them.
+fn sheets_of(plans: [Plan]) -> List<Sheet> {
+  sheets = List.filled_by(plans.size, n => {
+    lines = plans[n].cast.map(((id, name)) => "Cast: {id} = Name {name}")
+    sample("{n}", lines.join("\n"), plans[n].eighths)
+  })
+
+  sheets.reversed()
+}
+
+test "a board is refused exactly when a plain search finds a conflict" (plans: List<Plan>) {
+  pairs = plans.flat_map(plan => plan.cast)
+  has_conflict = pairs.any(a => pairs.any(b => (a.0 == b.0) != (a.1 == b.1)))
+  is_built = {
+    _ = build(sheets_of(plans))
+    true
+  } catch Conflict(_) {
+    false
+  }
+
+  expect is_built == not has_conflict
+}
+
+test "the table agrees with a plain search of the sheets" (casts: List<List<Few>>) {
+  plans = casts.map(cast => Plan { eighths: 8, cast: cast.map(id => (id, id)) })
+  var expected = List<Text>()
+  for id in 0..=2 {
+    var scenes = List<Text>()
+    for n, cast in casts {
+      if cast.has(id) { scenes.push("{n}") }
+    }
+
+    if not scenes.is_empty() { expected.push("{id} Name {id}: {scenes.join(" ")}") }
+  }
+
+  expect table_of(sheets_of(plans)) == expected
+}
