@@ -1,0 +1,55 @@
+import ./samples { sample }
+import ./sheet
+
+test "the file has the total, a line for each strip and a line for each element" {
+  sheets = [
+    sheet.parse("a", "Scene: 1\nEighths: 11\nSetting: INT\nTime: DAY\nCast: 1 = Mara"),
+    sheet.parse("b", "Scene: 2\nEighths: 2\nSetting: EXT\nTime: DAY\nVehicle: V1 = Red van"),
+    sheet.parse("c", "Scene: 3\nEighths: 8\nSetting: INT\nTime: NIGHT\nCast: 1 = Mara"),
+    sheet.parse("d", "Scene: 4\nEighths: 5\nSetting: EXT\nTime: NIGHT"),
+  ]
+
+  expect render(board.build(sheets)) == """
+    stripboard 1
+    total eighths\t26
+
+    [strips]
+    # Move these lines into shooting order.
+    # scene\tcolor\tsetting\ttime\teighths
+    1\twhite\tINT\tDAY\t11
+    2\tyellow\tEXT\tDAY\t2
+    3\tblue\tINT\tNIGHT\t8
+    4\tgreen\tEXT\tNIGHT\t5
+
+    [elements]
+    # id\tcategory\tname\tscenes
+    1\tcast\tMara\t1, 3
+    V1\tvehicle\tRed van\t2
+
+    """
+}
+
+test "a board can be told from a sheet" {
+  expect is_board(render(board.build([sample("1")])).replace("\n", each("\n", "\r\n")))
+  expect not is_board(each("", "Scene: 1\nstripboard 1"))
+}
+
+// Returns the fields of each line that has several, as a program that reads the file would.
+fn records(text: Str) -> List<List<Str>> {
+  lines = text.lines().filter(line => line.has('\t') and not line.starts_with("#"))
+  lines.map(line => line.split('\t').list())
+}
+
+test "nothing on a sheet can add a line or a field to the file" (
+  number: Text,
+  id: Text,
+  name: Text,
+) {
+  only = sample("1{number}", "Prop: P{id} = A{name}") catch _ { return }
+  made = board.build([only]) catch _ { return }
+  lines = records(render(made))
+  expect lines.size == 2 + made.element_table().size
+  expect lines[0] == ["total eighths", "8"]
+  expect lines[1] == [only.scene.number[..], "white", "INT", "DAY", "8"]
+  expect lines[2..].all(row => row.size == 4 and row[3] == only.scene.number)
+}
