@@ -1,6 +1,7 @@
 import grants { fake_folder }
 import io
 import system { FakeDisk }
+import tasks
 
 with Fs, Disk, FileInfo, FileControl = FakeDisk.new()
 
@@ -48,4 +49,91 @@ test "a sheet that can't be read isn't passed over" {
   // The fake also denies a look at the file's metadata, so it's the folder's listing that fails.
   Fs.denied = ["1.txt"]
   expect scene_numbers() fails io.Error { path: ".", reason: :denied, .. }
+}
+
+fn write_board(if_exists: IfExists = :refuse) -> Board {
+  write(fake_folder().readable, fake_folder(), "board", if_exists)
+}
+
+fn saved_board() -> Text? { (try Fs.files.get("board")).utf8_lossy() }
+
+test "the board is saved under the name that was given" {
+  put_sheet("1.txt", "1", "Cast: 1 = Mara")
+  made = write_board(each(IfExists.all))
+  expect made.total_eighths == 8
+  expect saved_board() == board_file.render(made)
+  expect Fs.files.keys().sorted() == ["1.txt", "board"]
+}
+
+test "a conflict names both sheets, and nothing is written" {
+  put_sheet("1.txt", "1", "Cast: 1 = Mara")
+  put_sheet("2.txt", "2", each("Cast: 1 = Tom", "Cast: 2 = Mara"))
+  changes = Fs.changes_tried
+  _ = write_board(each(IfExists.all)) catch Conflict(conflict) {
+    expect "{conflict}".contains("in 1.txt") and "{conflict}".contains("in 2.txt")
+    expect Fs.changes_tried == changes
+    return
+  }
+
+  panic("the sheets were accepted")
+}
+
+test "the director's order is only overwritten on request" {
+  put_sheet("1.txt", "1")
+  Fs.write_file("board", "stripboard 1\nreordered")
+  expect write_board() fails io.Error { reason: :exists, .. }
+  expect saved_board() == "stripboard 1\nreordered"
+
+  made = write_board(:replace)
+  expect saved_board() == board_file.render(made)
+}
+
+test "the board can't be written outside the folder that was granted" {
+  put_sheet("1.txt", "1")
+  name = each("../board", "/tmp/board")
+  expect write(fake_folder().readable, fake_folder(), name) fails io.Error { reason: :invalid, .. }
+  expect Fs.files.keys() == ["1.txt"]
+}
+
+test "a full disk leaves the old board" {
+  put_sheet("1.txt", "1")
+  Fs.write_file("board", "stripboard 1\n")
+  Fs.free_bytes = 0
+  expect write_board(:replace) fails io.Error { reason: :full, .. }
+  expect saved_board() == "stripboard 1\n"
+}
+
+test "a power cut leaves the old board or the new one" {
+  put_sheet("1.txt", "1")
+  before = board_file.render(write_board())
+  put_sheet("2.txt", "2")
+  after = board_file.render(from_folder(fake_folder().readable))
+
+  Disk.power_loss_after = each(0..10)
+  is_saved = {
+    _ = write_board(:replace)
+    true
+  } catch io.Error(_) {
+    false
+  }
+
+  Disk.restart(each(0..10))
+  expect saved_board() == after or (not is_saved and saved_board() == before)
+}
+
+test "of several callers that write one board at once, exactly one succeeds" {
+  put_sheet("1.txt", "1")
+
+  // A caller that loses gets :busy while the winner is still saving, and :exists afterward.
+  outcomes = tasks.map([1, 2, 3], _ => {
+    {
+      _ = write_board()
+      true
+    } catch io.Error { reason: :exists | :busy, .. } {
+      false
+    }
+  })
+
+  expect outcomes.count(is_saved => is_saved) == 1
+  expect saved_board() == board_file.render(from_folder(fake_folder().readable))
 }
