@@ -1,0 +1,17 @@
+stripboard 1
+total eighths	37
+
+[strips]
+# Move these lines into shooting order.
+# scene	color	setting	time	eighths
+1	white	INT	DAY	11
+2	yellow	EXT	DAY	3
+2A	blue	INT	NIGHT	5
+3	green	EXT	NIGHT	18
+
+[elements]
+# id	category	name	scenes
+1	cast	Mara	1, 2, 3
+2	cast	Old Tom	1, 2A
+P1	prop	Brass key	1, 3
+V1	vehicle	Red van	2, 3
