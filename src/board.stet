@@ -17,6 +17,14 @@ pub type Board {
   claim @total_eighths == @scenes.values.sum(scene => scene.eighths)
   claim @uses.joins(@elements.by_id, @scenes)
   claim every element: Id<Element> {
+    if @elements.get(element) is some(found) { @elements.find(found.id) == element }
+  }
+  claim every id: Text {
+    if @elements.find(id) is some(element) {
+      @elements.get(element) is some(found) and found.id == id
+    }
+  }
+  claim every element: Id<Element> {
     if @elements.has(element) {
       any scene: Id<Scene> { @uses.has(element, scene) }
     }
@@ -42,6 +50,14 @@ pub fn Board.strips(self) -> [Scene] { @scenes.values }
 // Returns a row for each element: the cast, the props and then the vehicles, each in order of ID.
 pub fn Board.element_table(self) -> List<ElementRow> {
   claim every row in result { @links_to_strips(row) }
+  claim every row in result { @has_links_of(row) }
+  claim every id: Text {
+    every number: Text {
+      if @links(id, number) {
+        any row in result { row.element.id == id }
+      }
+    }
+  }
 
   var rows = @elements.by_id.ids().map(element => @row_of(element))
   rows.sort_by(row => (Int(row.element.category), labels.natural_key(row.element.id)))
@@ -55,13 +71,31 @@ pub spec fn Board.links_to_strips(self, row: ElementRow) -> Bool {
   }
 }
 
+// True if the row lists exactly the scenes that its element is linked to.
+spec fn Board.has_links_of(self, row: ElementRow) -> Bool {
+  every number: Text { row.scenes.has(number) == @links(row.element.id, number) }
+}
+
 fn Board.row_of(self, element: Id<Element>) -> ElementRow {
   require @elements.has(element)
-  claim @links_to_strips(result)
+  claim result.element == @elements.at(element)
+  claim @links_to_strips(result) and @has_links_of(result)
 
   ElementRow {
     element: @elements.at(element),
     scenes: @uses.rights_of(element).map(scene => @scenes.at(scene).number),
+  }
+}
+
+// True if this is the sheet of that scene, and it lists an element with that ID.
+spec fn lists(sheet: Sheet, id: Text, number: Text) -> Bool {
+  sheet.scene.number == number and any element in sheet.elements { element.id == id }
+}
+
+// True if the element with this ID is linked to the scene with this number.
+spec fn Board.links(self, id: Text, number: Text) -> Bool {
+  @elements.find(id) is some(element) and any scene: Id<Scene> {
+    @uses.has(element, scene) and @scenes.get(scene) is some(found) and found.number == number
   }
 }
 
@@ -85,12 +119,26 @@ pub fn build(sheets: [Sheet]) -> Board {
     }
   }
 
+  // The board links an element to just the scenes whose sheets list it.
+  claim if succeeds {
+    every id: Text {
+      every number: Text {
+        result.links(id, number) == sheets.any(sheet => lists(sheet, id, number))
+      }
+    }
+  }
+
   if conflicts.find(sheets) is some(conflict) { fail conflict }
 
   ordered = sheets.sorted_by(sheet => labels.script_key(sheet.scene.number))
   var board = Board {}
   for at, sheet in ordered {
     invariant board.strips() == ordered[..at].map(done => done.scene)
+    invariant every id: Text {
+      every number: Text {
+        board.links(id, number) == ordered[..at].any(done => lists(done, id, number))
+      }
+    }
 
     board.add_sheet(sheet)
   }
@@ -105,15 +153,41 @@ pub fn build(sheets: [Sheet]) -> Board {
 fn Board.add_sheet(edit self, sheet: Sheet) {
   claim fails == (old @total_eighths + sheet.scene.eighths > Int.max_value())
   claim if succeeds { @strips() == (old self).strips() + [sheet.scene] }
+  claim if succeeds {
+    every id: Text {
+      every number: Text {
+        @links(id, number) == ((old self).links(id, number) or lists(sheet, id, number))
+      }
+    }
+  }
 
   @total_eighths = @total_eighths.checked_add(sheet.scene.eighths) else fail TooLong {}
   scene = @scenes.add(sheet.scene)
-  for element in sheet.elements { @link(element, scene) }
+  for at, element in sheet.elements {
+    invariant @scenes.get(scene) == sheet.scene
+    invariant every id: Text {
+      every number: Text {
+        @links(id, number)
+          == ((old self).links(id, number)
+            or (number == sheet.scene.number
+              and any done in sheet.elements[..at] { done.id == id }))
+      }
+    }
+
+    @link(element, scene)
+  }
 }
 
 // An element keeps the spelling that it had in its first scene, and is linked to a scene only once.
 fn Board.link(edit self, element: Element, scene: Id<Scene>) {
   require @scenes.has(scene)
+  claim every other: Text {
+    every number: Text {
+      @links(other, number)
+        == ((old self).links(other, number)
+          or (other == element.id and number == @scenes.at(scene).number))
+    }
+  }
 
   id = @elements.find_or_add_by(element.id, _ => element)
   _ = @uses.add(id, scene, ())
