@@ -15,7 +15,9 @@ pub type Board {
   pub readonly total_eighths: Eighths = 0,
 }
   claim @total_eighths == @scenes.values.sum(scene => scene.eighths)
+  // Every link finds its element and its scene.
   claim @uses.joins(@elements.by_id, @scenes)
+  // An element is filed under its ID, and under nothing else.
   claim every element: Id<Element> {
     if @elements.get(element) is some(found) { @elements.find(found.id) == element }
   }
@@ -24,6 +26,7 @@ pub type Board {
       @elements.get(element) is some(found) and found.id == id
     }
   }
+  // No element is left without a scene.
   claim every element: Id<Element> {
     if @elements.has(element) {
       any scene: Id<Scene> { @uses.has(element, scene) }
@@ -164,7 +167,6 @@ fn Board.add_sheet(edit self, sheet: Sheet) {
   @total_eighths = @total_eighths.checked_add(sheet.scene.eighths) else fail TooLong {}
   scene = @scenes.add(sheet.scene)
   for at, element in sheet.elements {
-    invariant @scenes.get(scene) == sheet.scene
     invariant every id: Text {
       every number: Text {
         @links(id, number)

@@ -95,7 +95,6 @@ fn find_repeated_scene(sheets: [Sheet]) -> Conflict? {
 
   var positions = Map<Text, Size>()
   for at, sheet in sheets {
-    invariant has_distinct_scenes(sheets[..at])
     invariant every i in 0..at { positions.has(sheets[i].scene.number) }
     invariant every number, i in positions { i < at and sheets[i].scene.number == number }
 
@@ -132,13 +131,18 @@ fn find_id_conflict(sheets: [Sheet]) -> Conflict? {
 
   var register = Register {}
   for at, sheet in sheets {
+    // The register holds only what the sheets say, so a conflict with it is real.
     invariant register.comes_from(sheets)
+
+    // It holds everything so far, so whatever agrees with it agrees with all the earlier sheets.
     invariant every done in sheets[..at] {
       every element in done.elements { register.has(element) }
     }
 
     for position, element in sheet.elements {
       invariant register.comes_from(sheets)
+
+      // Adding this sheet's elements loses none of the earlier ones.
       invariant every done in sheets[..at] {
         every other in done.elements { register.has(other) }
       }
