@@ -3,6 +3,7 @@
 ## Open questions
 - **Do cast, props and vehicles share one set of IDs?** The spec says that one ID may not go to different elements, so they do: cast member `1` and vehicle `1` conflict. Some productions number each category from 1, and would have to write `1` and `V1`.
 - **What should happen to a board that's already there?** The spec doesn't say, and the director may have reordered it. So it's kept and the call fails, unless the caller asks to replace it. A replaced board starts again in script order.
+- **What about INT/EXT, DAWN or DUSK?** The spec has four combinations, so such a sheet is refused, and its author has to choose.
 - **What does a sheet look like?** The spec gives no format, so README.md defines a plain-text one.
 
 ## Rules that must always hold
@@ -12,3 +13,15 @@
 4. Every element in the table links to at least one scene that's on the board.
 5. If two sheets give one ID to different elements, or one element two IDs, nothing is written and both sheets are named.
 6. The director's order is never overwritten, unless the caller asks for that.
+
+## Other rules
+- Scene numbers and IDs are written in capitals, and without zeros at the start of their first number, so `012a` is scene `12A` and `p01` is ID `P1`.
+- Script order is by number, with A12 before 12, and 12A after it. A scene number without digits comes first.
+- The table lists the cast, then the props, then the vehicles, each by ID, with 2 before 10.
+- An element's name is spelled as it is in its first scene. An accent makes a different name.
+- A sheet that contradicts itself about an ID is a conflict, which names that sheet twice. One that just repeats an element is fine.
+- A scene may be 0 eighths long, and may have no elements.
+- A sheet's labels and values may be in any case. A setting may also be `INT.`, `EXT.`, `interior` or `exterior`.
+- An unknown line, a control character or an empty file is refused and not skipped. So is a stray file such as Thumbs.db.
+- A file or a folder is hidden if its name begins with a dot. A file is a board if its first line is `stripboard 1`.
+- A link to a sheet is followed only if it stays inside the folder.
