@@ -39,7 +39,15 @@ pub fn from_folder(sheets: grants.Readable) -> Board
     fails Conflict | BadSheet | NoSheets | TooLong | io.Error uses files.read {
   claim never uses files except [files.read]
   claim if succeeds {
-    any folder.read_sheets(_) returned found { board.build(found) returned result }
+    any folder.read_sheets(source) returned found {
+      identical(source, sheets) and board.build(found) returned result
+    }
+  }
+
+  // It refuses nothing by itself, and passes a conflict on as it was found.
+  claim fails == (folder.read_sheets failed _ or board.build failed _)
+  claim every board.build(_) failed problem {
+    if problem is Conflict(conflict) { fails Conflict(conflict) }
   }
 
   board.build(folder.read_sheets(sheets))
@@ -61,19 +69,34 @@ pub fn write(
 ) -> Board fails Conflict | BadSheet | NoSheets | TooLong | io.Error uses files {
   // Nothing is saved until the whole folder has made a board, and then only that board.
   claim never uses files except [files.read, grants.Writable.save_new, grants.Writable.save]
-  claim before grants.Writable.save_new(_, saved_name, data) {
-    saved_name == name
-      and any from_folder(_) returned made { data == board_file.render(made).bytes }
-  }
-
-  claim before grants.Writable.save(_, saved_name, data) {
-    if_exists is :replace
+  claim before from_folder(source) { identical(source, sheets) }
+  claim before grants.Writable.save_new(target, saved_name, data) {
+    identical(target, output)
       and saved_name == name
       and any from_folder(_) returned made { data == board_file.render(made).bytes }
   }
 
+  claim before grants.Writable.save(target, saved_name, data) {
+    if_exists is :replace
+      and identical(target, output)
+      and saved_name == name
+      and any from_folder(_) returned made { data == board_file.render(made).bytes }
+  }
+
+  // It saves once, and the board that it returns is the one that it saved.
+  claim grants.Writable.save_new.calls.size + grants.Writable.save.calls.size <= 1
   claim if succeeds {
-    grants.Writable.save_new returned _ or grants.Writable.save returned _
+    spec text = board_file.render(result).bytes
+    from_folder returned result
+      and (grants.Writable.save_new(data: text) returned _
+        or grants.Writable.save(data: text) returned _)
+  }
+
+  // It refuses nothing by itself, and passes a conflict on as it was found.
+  claim fails
+    == (from_folder failed _ or grants.Writable.save_new failed _ or grants.Writable.save failed _)
+  claim every from_folder(_) failed problem {
+    if problem is Conflict(conflict) { fails Conflict(conflict) }
   }
 
   made = from_folder(sheets)

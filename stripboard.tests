@@ -137,3 +137,25 @@ test "of several callers that write one board at once, exactly one succeeds" {
   expect outcomes.count(is_saved => is_saved) == 1
   expect saved_board() == board_file.render(from_folder(fake_folder().readable))
 }
+
+test "of several callers with different sheets, the one that succeeds has its board saved" {
+  for number in 1..=3 { put_sheet("{number}.txt", "{number}") }
+
+  made = simulate(only: [], () => tasks.map([1, 2, 3], number => {
+    own = fake_folder().restrict_to(["{number}.txt"])
+    some(write(own.readable, fake_folder(), "board")) catch io.Error { reason: :exists
+        | :busy, .. } {
+      none
+    }
+  }))
+
+  expect made.filter_map(outcome => outcome).map(won => some(board_file.render(won)))
+    == [saved_board()]
+}
+
+test "whatever fails, the director's order is kept" {
+  put_sheet("1.txt", "1")
+  Fs.write_file("board", "stripboard 1\nreordered")
+  expect simulate(() => write_board()) fails io.Error { .. }
+  expect saved_board() == "stripboard 1\nreordered"
+}
