@@ -15,6 +15,8 @@ pub type Board {
   pub readonly total_eighths: Eighths = 0,
 }
   claim @total_eighths == @scenes.values.sum(scene => scene.eighths)
+  // No scene is on two strips.
+  claim @scenes.values.all_distinct(scene => scene.number)
   // Every link finds its element and its scene.
   claim @uses.joins(@elements.by_id, @scenes)
   // An element is filed under its ID, and under nothing else.
@@ -54,6 +56,9 @@ pub fn Board.strips(self) -> [Scene] { @scenes.values }
 pub fn Board.element_table(self) -> List<ElementRow> {
   claim every row in result { @links_to_strips(row) }
   claim every row in result { @has_links_of(row) }
+  claim every row in result { @holds(row.element) }
+  claim every row in result { row.scenes.all_distinct(number => number) }
+  claim result.all_distinct(row => row.element.id)
   claim every id: Text {
     every number: Text {
       if @links(id, number) {
@@ -63,7 +68,12 @@ pub fn Board.element_table(self) -> List<ElementRow> {
   }
 
   var rows = @elements.by_id.ids().map(element => @row_of(element))
+  spec ids = @elements.by_id.ids()
+  prove every i in 0..rows.size { @elements.find(rows[i].element.id) == ids[i] }
+  prove rows.all_distinct(row => row.element.id)
+  spec unsorted = rows
   rows.sort_by(row => (Int(row.element.category), labels.natural_key(row.element.id)))
+  proof permutation_distinct(rows, unsorted, row => row.element.id)
   rows
 }
 
@@ -83,6 +93,7 @@ fn Board.row_of(self, element: Id<Element>) -> ElementRow {
   require @elements.has(element)
   claim result.element == @elements.at(element)
   claim @links_to_strips(result) and @has_links_of(result)
+  claim result.scenes.all_distinct(number => number)
 
   ElementRow {
     element: @elements.at(element),
@@ -100,6 +111,11 @@ spec fn Board.links(self, id: Text, number: Text) -> Bool {
   @elements.find(id) is some(element) and any scene: Id<Scene> {
     @uses.has(element, scene) and @scenes.get(scene) is some(found) and found.number == number
   }
+}
+
+// True if the board has this element, with just this category and this spelling of its name.
+spec fn Board.holds(self, element: Element) -> Bool {
+  @elements.find(element.id) is some(id) and @elements.get(id) == element
 }
 
 pub fn build(sheets: [Sheet]) -> Board {
@@ -131,15 +147,31 @@ pub fn build(sheets: [Sheet]) -> Board {
     }
   }
 
+  // It holds no element that isn't on a sheet.
+  claim if succeeds {
+    every element: Element {
+      if result.holds(element) {
+        any sheet in sheets { sheet.elements.has(element) }
+      }
+    }
+  }
+
   if conflicts.find(sheets) is some(conflict) { fail conflict }
 
   ordered = sheets.sorted_by(sheet => labels.script_key(sheet.scene.number))
+  proof permutation_distinct(ordered, sheets, sheet => sheet.scene.number)
   var board = Board {}
   for at, sheet in ordered {
     invariant board.strips() == ordered[..at].map(done => done.scene)
     invariant every id: Text {
       every number: Text {
         board.links(id, number) == ordered[..at].any(done => lists(done, id, number))
+      }
+    }
+
+    invariant every element: Element {
+      if board.holds(element) {
+        any given in sheets { given.elements.has(element) }
       }
     }
 
@@ -153,7 +185,44 @@ pub fn build(sheets: [Sheet]) -> Board {
   board
 }
 
+// What the claims of `build` and `element_table` come to, in terms of the sheets alone.
+pub proof fn table_matches_sheets(sheets: [Sheet]) {
+  claim if build(sheets) returns board { has_row_for_each_element(board.element_table(), sheets) }
+  claim if build(sheets) returns board {
+    every row in board.element_table() { is_true_to(row, sheets) }
+  }
+
+  // An element is linked to the scene of its own sheet, which is what gets it a row.
+  prove if build(sheets) returns board {
+    every sheet in sheets {
+      every element in sheet.elements { board.links(element.id, sheet.scene.number) }
+    }
+  }
+}
+
+// True if each element on a sheet has one row, with its category and a spelling of its name, and
+// no other row is for that element.
+spec fn has_row_for_each_element(rows: [ElementRow], sheets: [Sheet]) -> Bool {
+  rows.all_distinct(row => row.element.id) and every sheet in sheets {
+    every element in sheet.elements {
+      rows.any(row => row.element.id == element.id)
+        and every row in rows { conflicts.agree(row.element, element) }
+    }
+  }
+}
+
+// True if the row's ID, category and name are just as some sheet gives them, and it lists the scene
+// of each sheet that gives that ID once, and no other scene.
+spec fn is_true_to(row: ElementRow, sheets: [Sheet]) -> Bool {
+  sheets.any(sheet => sheet.elements.has(row.element))
+    and row.scenes.all_distinct(number => number)
+    and every number: Text {
+      row.scenes.has(number) == sheets.any(sheet => lists(sheet, row.element.id, number))
+    }
+}
+
 fn Board.add_sheet(edit self, sheet: Sheet) {
+  proved require every strip in @strips() { strip.number != sheet.scene.number }
   claim fails == (old @total_eighths + sheet.scene.eighths > Int.max_value())
   claim if succeeds { @strips() == (old self).strips() + [sheet.scene] }
   claim if succeeds {
@@ -162,6 +231,10 @@ fn Board.add_sheet(edit self, sheet: Sheet) {
         @links(id, number) == ((old self).links(id, number) or lists(sheet, id, number))
       }
     }
+  }
+
+  claim every element: Element {
+    if @holds(element) { (old self).holds(element) or sheet.elements.has(element) }
   }
 
   @total_eighths = @total_eighths.checked_add(sheet.scene.eighths) else fail TooLong {}
@@ -174,6 +247,10 @@ fn Board.add_sheet(edit self, sheet: Sheet) {
             or (number == sheet.scene.number
               and any done in sheet.elements[..at] { done.id == id }))
       }
+    }
+
+    invariant every other: Element {
+      if @holds(other) { (old self).holds(other) or sheet.elements.has(other) }
     }
 
     @link(element, scene)
@@ -189,6 +266,10 @@ fn Board.link(edit self, element: Element, scene: Id<Scene>) {
         == ((old self).links(other, number)
           or (other == element.id and number == @scenes.at(scene).number))
     }
+  }
+
+  claim every other: Element {
+    if @holds(other) { (old self).holds(other) or other == element }
   }
 
   id = @elements.find_or_add_by(element.id, _ => element)
