@@ -1,10 +1,14 @@
 // The cast, props and vehicles that scenes need.
 
 import unicode
+import ./labels { Label }
 
 pub type Category = cast | prop | vehicle
 
-pub data Element { id: Text, category: Category, name: Text }
+// A name is one field of one line in a board's file.
+pub type Name = Text where it.bytes.all(byte => byte is not '\t' | '\n' | '\r')
+
+pub data Element { id: Label, category: Category, name: Name }
 
 // What makes two mentions the same element, whatever IDs they were given.
 pub type Identity = (Category, Text)

@@ -1,8 +1,8 @@
 // Reads the text of one breakdown sheet. README.md describes the format.
 
 import unicode
-import ./element { Category, Element }
-import ./labels
+import ./element { Category, Element, Name }
+import ./labels { Label }
 import ./scene { Eighths, Scene, Setting, Time }
 
 // `file` is the sheet's path inside the folder.
@@ -50,7 +50,7 @@ pub BadSheet is Shown {
 
 // What the lines so far have said.
 type Draft {
-  number: Text? = none,
+  number: Label? = none,
   eighths: Eighths? = none,
   setting: Setting? = none,
   time: Time? = none,
@@ -121,5 +121,5 @@ fn parse_setting(value: Str) -> Setting? {
 fn parse_element(category: Category, value: Str) -> Element? {
   (id, some(name)) = value.cut('=') else return none
   if name.is_blank() { return none }
-  Element { id: try labels.parse(id.trim()), category, name: name.trim() }
+  Element { id: try labels.parse(id.trim()), category, name: try Name.of(name.trim()) }
 }
