@@ -3,7 +3,7 @@
 import idmap { Id, IdMap, ManyToMany, NamedIdMap }
 import ./conflicts { Conflict }
 import ./element { Element }
-import ./labels
+import ./labels { Label }
 import ./scene { Eighths, Scene }
 import ./sheet { Sheet }
 
@@ -36,7 +36,7 @@ pub type Board {
   }
 
 // An element, and the numbers of the scenes that use it, in script order.
-pub data ElementRow { element: Element, scenes: List<Text> }
+pub data ElementRow { element: Element, scenes: List<Label> }
 
 // The sheets' lengths add up to more than an Int holds.
 pub data TooLong {}
@@ -86,7 +86,9 @@ pub spec fn Board.links_to_strips(self, row: ElementRow) -> Bool {
 
 // True if the row lists exactly the scenes that its element is linked to.
 spec fn Board.has_links_of(self, row: ElementRow) -> Bool {
-  every number: Text { row.scenes.has(number) == @links(row.element.id, number) }
+  every number: Text {
+    row.scenes.any(listed => listed == number) == @links(row.element.id, number)
+  }
 }
 
 fn Board.row_of(self, element: Id<Element>) -> ElementRow {
@@ -217,7 +219,8 @@ spec fn is_true_to(row: ElementRow, sheets: [Sheet]) -> Bool {
   sheets.any(sheet => sheet.elements.has(row.element))
     and row.scenes.all_distinct(number => number)
     and every number: Text {
-      row.scenes.has(number) == sheets.any(sheet => lists(sheet, row.element.id, number))
+      row.scenes.any(listed => listed == number)
+        == sheets.any(sheet => lists(sheet, row.element.id, number))
     }
 }
 

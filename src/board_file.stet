@@ -1,7 +1,9 @@
 // The stripboard file. README.md describes the format.
 //
 // A strip is one line, and nothing refers to its position, so the director can move it with any
-// text editor. No field can hold a tab or a line break, since a sheet's whitespace becomes spaces.
+// text editor.
+
+part proofs/board_file
 
 import ./board { Board, ElementRow }
 import ./scene { Scene }
@@ -11,23 +13,107 @@ const first_line = "stripboard 1"
 // Returns true if the text is a board, and so can't be a sheet.
 pub fn is_board(text: Str) -> Bool { text.lines().first() == first_line }
 
+// A line's fields.
+type Record = [[u8]]
+
+// The file as a program would read it: its lines, each split at its tabs.
+spec fn records(text: [u8]) -> [Record] { text.line_list().map(line => line.parts('\t')) }
+
+// What README.md says that a board's file holds.
+spec fn file_of(total: Int, strips: [Record], rows: [Record]) -> [Record] {
+  [["stripboard 1"], ["total eighths", signed_decimal(total)]]
+    + [[""], ["[strips]"], ["# Move these lines into shooting order."]]
+    + [["# scene", "color", "setting", "time", "eighths"]]
+    + strips
+    + [[""], ["[elements]"], ["# id", "category", "name", "scenes"]]
+    + rows
+}
+
+spec fn strip_record(scene: Scene) -> Record {
+  [
+    scene.number,
+    scene.color().name,
+    scene.setting.label,
+    scene.time.label,
+    signed_decimal(scene.eighths),
+  ]
+}
+
+spec fn row_record(row: ElementRow) -> Record {
+  scenes = row.scenes.map(number => number.bytes)
+  [row.element.id, row.element.category.name, row.element.name, scenes.join(", ")]
+}
+
 pub fn render(board: Board) -> Text {
-  var text = "{first_line}\ntotal eighths\t{board.total_eighths}\n"
+  claim records(result) == file_of(
+    board.total_eighths,
+    board.strips().map(strip_record),
+    board.element_table().map(row_record),
+  )
 
-  text.add("\n[strips]\n# Move these lines into shooting order.\n")
-  text.add("# scene\tcolor\tsetting\ttime\teighths\n")
-  for scene in board.strips() { text.add(strip_line(scene)) }
+  var text = ""
+  add_line(edit text, [first_line])
+  add_line(edit text, ["total eighths", "{board.total_eighths}"])
 
-  text.add("\n[elements]\n# id\tcategory\tname\tscenes\n")
-  for row in board.element_table() { text.add(element_line(row)) }
+  add_line(edit text, [""])
+  add_line(edit text, ["[strips]"])
+  add_line(edit text, ["# Move these lines into shooting order."])
+  add_line(edit text, ["# scene", "color", "setting", "time", "eighths"])
+  spec above_strips = records(text)
+  for at, scene in board.strips() {
+    invariant is_whole_lines(text)
+    invariant records(text) == above_strips + board.strips()[..at].map(strip_record)
+
+    add_strip(edit text, scene)
+  }
+
+  add_line(edit text, [""])
+  add_line(edit text, ["[elements]"])
+  add_line(edit text, ["# id", "category", "name", "scenes"])
+  spec above_rows = records(text)
+  rows = board.element_table()
+  for at, row in rows {
+    invariant is_whole_lines(text)
+    invariant records(text) == above_rows + rows[..at].map(row_record)
+
+    add_row(edit text, row)
+  }
 
   text
 }
 
-fn strip_line(scene: Scene) -> Text {
-  "{scene.number}\t{scene.color().name}\t{scene.setting.label}\t{scene.time.label}\t{scene.eighths}\n"
+fn add_strip(edit text: Text, scene: Scene) {
+  proved require is_whole_lines(text)
+  claim is_whole_lines(text) and records(text) == records(old text) + [strip_record(scene)]
+
+  color = scene.color().name
+  add_line(edit text, [
+    scene.number,
+    color,
+    scene.setting.label,
+    scene.time.label,
+    "{scene.eighths}",
+  ])
 }
 
-fn element_line(row: ElementRow) -> Text {
-  "{row.element.id}\t{row.element.category.name}\t{row.element.name}\t{row.scenes.join(", ")}\n"
+fn add_row(edit text: Text, row: ElementRow) {
+  proved require is_whole_lines(text)
+  claim is_whole_lines(text) and records(text) == records(old text) + [row_record(row)]
+
+  scenes = row.scenes.join(", ")
+  add_line(edit text, [row.element.id, row.element.category.name, row.element.name, scenes])
+}
+
+fn add_line(edit text: Text, fields: [Str]) {
+  spec record = fields.map(field => field.bytes)
+
+  proved require is_whole_lines(text)
+  proved require fields.size > 0 and every field in fields { is_field(field) }
+  claim is_whole_lines(text) and records(text) == records(old text) + [record]
+
+  line = fields.join("\t")
+  proof fields_read_back(record)
+  proof line_reads_back(text, line)
+  text.add(line)
+  text.push('\n')
 }

@@ -29,13 +29,17 @@ test "the file has the total, a line for each strip and a line for each element"
     """
 }
 
+test "a scene of no length has a strip" {
+  expect render(board.build([sample("1", eighths: 0)])).lines().has("1\twhite\tINT\tDAY\t0")
+}
+
 test "a board can be told from a sheet" {
   expect is_board(render(board.build([sample("1")])).replace("\n", each("\n", "\r\n")))
   expect not is_board(each("", "Scene: 1\nstripboard 1"))
 }
 
 // Returns the fields of each line that has several, as a program that reads the file would.
-fn records(text: Str) -> List<List<Str>> {
+fn fields_in(text: Str) -> List<List<Str>> {
   lines = text.lines().filter(line => line.has('\t') and not line.starts_with("#"))
   lines.map(line => line.split('\t').list())
 }
@@ -47,7 +51,7 @@ test "nothing on a sheet can add a line or a field to the file" (
 ) {
   only = sample("1{number}", "Prop: P{id} = A{name}") catch _ { return }
   made = board.build([only]) catch _ { return }
-  lines = records(render(made))
+  lines = fields_in(render(made))
   expect lines.size == 2 + made.element_table().size
   expect lines[0] == ["total eighths", "8"]
   expect lines[1] == [only.scene.number[..], "white", "INT", "DAY", "8"]
