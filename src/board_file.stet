@@ -7,6 +7,7 @@ part proofs/board_file
 
 import ./board { Board, ElementRow }
 import ./scene { Scene }
+import ./sheet { Sheet }
 
 const first_line = "stripboard 1"
 
@@ -80,6 +81,47 @@ pub fn render(board: Board) -> Text {
   }
 
   text
+}
+
+// The lines that have this many fields and aren't comments. A strip has 5, and a row has 4.
+spec fn with_fields(count: Int, lines: [Record]) -> [Record] {
+  lines.filter(fields => is_entry(count, fields))
+}
+
+spec fn is_entry(count: Int, fields: Record) -> Bool {
+  fields.size == count and fields.size > 0 and not fields[0].starts_with("#")
+}
+
+// The director's file has each sheet's scene once, and no others. None is hidden in a comment.
+pub proof fn file_has_each_scene_once(sheets: [Sheet]) {
+  claim if board.build(sheets) returns made {
+    is_permutation(
+      with_fields(5, records(render(made))),
+      sheets.map(sheet => strip_record(sheet.scene)),
+    )
+  }
+
+  if board.build(sheets) returns made {
+    entries_read_back(made.total_eighths, made.strips(), made.element_table())
+    permutation_map(made.strips(), sheets.map(sheet => sheet.scene), strip_record)
+    prove sheets.map(sheet => sheet.scene).map(strip_record)
+      == sheets.map(sheet => strip_record(sheet.scene))
+  }
+}
+
+// It has the whole table too, and each row's scenes can be told apart.
+pub proof fn file_has_each_row_once(made: Board) {
+  claim with_fields(4, records(render(made))) == made.element_table().map(row_record)
+  claim every row in made.element_table() {
+    row_record(row)[3].text_parts(", ") == row.scenes.map(number => number.bytes)
+  }
+
+  entries_read_back(made.total_eighths, made.strips(), made.element_table())
+  prove every row in made.element_table() {
+    row_record(row)[3].text_parts(", ") == row.scenes.map(number => number.bytes)
+  } by {
+    scenes_read_back(row)
+  }
 }
 
 fn add_strip(edit text: Text, scene: Scene) {

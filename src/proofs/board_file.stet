@@ -28,3 +28,23 @@ proof fn line_reads_back(text: [u8], line: [u8]) {
 
   if text.size > 0 { line_reads_back(text[text.find_or_end('\n') + 1..], line) }
 }
+
+proof fn scenes_read_back(row: ElementRow) {
+  require row.scenes.size > 0
+  claim row_record(row)[3].text_parts(", ") == row.scenes.map(number => number.bytes)
+}
+
+proof fn entries_read_back(total: Int, scenes: [Scene], table_rows: [ElementRow]) {
+  spec strips = scenes.map(strip_record)
+  spec rows = table_rows.map(row_record)
+
+  claim with_fields(5, file_of(total, strips, rows)) == strips
+  claim with_fields(4, file_of(total, strips, rows)) == rows
+
+  prove every strip in strips { is_entry(5, strip) and not is_entry(4, strip) }
+  prove every row in rows { is_entry(4, row) and not is_entry(5, row) }
+  prove with_fields(5, strips) == strips
+  prove with_fields(4, strips) == []
+  prove with_fields(4, rows) == rows
+  prove with_fields(5, rows) == []
+}
