@@ -27,6 +27,24 @@ test "hidden files, hidden folders and boards aren't sheets" {
   expect scene_numbers() == ["1"]
 }
 
+test "only a dot at the start of its name hides a file or a folder" {
+  mark = each("_", "~", "#", "-", " ", "$", "\\.", "\u{2024}", "a.")
+  put_sheet("{mark}1", "1")
+  put_sheet("{mark}act/2", "2")
+  put_sheet("act/{mark}night/{mark}3{mark}", "3")
+  expect scene_numbers() == ["1", "2", "3"]
+}
+
+test "a sheet deep in the folder is found" {
+  put_sheet("a/".repeat(40) + "1.txt", "1")
+  expect scene_numbers() == ["1"]
+}
+
+test "a sheet that mentions a board is still a sheet" {
+  Fs.write_file("stripboard 1", "# stripboard 1\nScene: 1\nEighths: 8\nSetting: EXT\nTime: NIGHT")
+  expect scene_numbers() == ["1"]
+}
+
 test "a folder with no sheets is refused" { expect scene_numbers() fails NoSheets {} }
 
 test "a bad sheet is named by its path" {
@@ -49,6 +67,14 @@ test "a sheet that can't be read isn't passed over" {
   // The fake also denies a look at the file's metadata, so it's the folder's listing that fails.
   Fs.denied = ["1.txt"]
   expect scene_numbers() fails io.Error { path: ".", reason: :denied, .. }
+}
+
+test "whatever fails, a board has all of the scenes or isn't made" {
+  put_sheet("1.txt", "1")
+  put_sheet("act 2/2.txt", "2")
+  put_sheet("act 2/night/3.txt", "3")
+  numbers = simulate(scene_numbers) catch io.Error(_) { return }
+  expect numbers == ["1", "2", "3"]
 }
 
 fn write_board(if_exists: IfExists = :refuse) -> Board {

@@ -1,12 +1,14 @@
-// Runs the package on a real disk, as a program that imports it would: on the demo's sheets, on a
-// link that leads out of the folder, and on far more sheets than a feature film has.
+// Runs the package on a real disk, as a program that imports it would: on the demo's sheets, on
+// links, and on far more sheets than a feature film has.
 
 import file_details
 import grants
 import io
 import stripboard
+import system
 
 const scratch: Path = "tmp/real_disk"
+const inside: Path = "tmp/real_disk/inside"
 const many = 5_000
 
 fn write_board(sheets: Path, name: Str) -> stripboard.Board {
@@ -28,6 +30,28 @@ fn check_link() {
   }
 
   panic("a sheet was read from outside the folder that was granted")
+}
+
+fn check_links_inside() {
+  io.make_folders("{inside}/.drafts")
+  io.save("{inside}/.drafts/01.txt", io.read("demo/sheets/01.txt"))
+  file_details.make_symlink(".drafts/01.txt", "{inside}/01.txt")
+  if write_board(inside, "inside.txt").strips().size != 1 { panic("a link wasn't followed") }
+
+  // A link that can't be read as a sheet may stand for scenes, so it mustn't be passed over.
+  check_link_is_refused("nowhere", :missing)
+  check_link_is_refused(".drafts", :is_folder)
+}
+
+fn check_link_is_refused(target: Path, reason: system.FsError) {
+  file_details.make_symlink(target, "{inside}/02.txt")
+  _ = stripboard.from_folder(grants.readable(inside)) catch io.Error(problem) {
+    if problem.reason != reason { fail problem }
+    io.remove("{inside}/02.txt")
+    return
+  }
+
+  panic("a link that isn't to a sheet was passed over")
 }
 
 // Every scene has the lead and 20 props of its own.
@@ -53,6 +77,7 @@ fn main() {
   io.make_folders(scratch)
   check_demo()
   check_link()
+  check_links_inside()
   check_many()
   io.remove_tree(scratch)
 }
