@@ -59,14 +59,33 @@ type Draft {
 
 pub fn parse(file: Str, text: Str) -> Sheet {
   var draft = Draft {}
-
-  // A lone CR ends a line too, or a comment could hide the lines after it.
-  for index, line in text.replace("\r\n", "\n").replace("\r", "\n").lines() {
+  for index, line in with_plain_line_breaks(text).lines() {
     draft.add_line(line) catch mistake { fail BadSheet { file, line: index + 1, mistake } }
   }
 
   scene = draft.scene() catch mistake { fail BadSheet { file, line: none, mistake } }
   Sheet { file, scene, elements: draft.elements }
+}
+
+// Unicode's line breaks besides LF. An editor may write one for Shift-Return or a page break.
+const other_line_breaks: List<Text> = [
+  "\r\n",
+  "\r",
+  "\u{b}",
+  "\u{c}",
+  "\u{85}",
+  "\u{2028}",
+  "\u{2029}",
+]
+
+// If a line break were taken for a space, a comment or a name would swallow the line after it.
+fn with_plain_line_breaks(text: Str) -> Text {
+  var plain = copy text
+  for line_break in other_line_breaks {
+    if plain.contains(line_break) { plain = plain.replace(line_break, "\n") }
+  }
+
+  plain
 }
 
 fn Draft.add_line(edit self, typed: Str) {

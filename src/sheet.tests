@@ -31,6 +31,13 @@ test "order, case, spacing, comments and line endings don't matter" {
   expect parse("a.txt", text) == parse("a.txt", header + "Cast: 1 = Old Tom")
 }
 
+test "no kind of line break lets a comment or a name swallow the next line" {
+  line_break = each("\n", "\r", "\r\n", "\u{b}", "\u{c}", "\u{85}", "\u{2028}", "\u{2029}")
+  lines = ["# Draft 3", "Cast: 1 = Mara", "Cast: 2 = Tom"]
+  elements = parse("a.txt", header + lines.join(line_break)).elements
+  expect elements.map(element => "{element.id} {element.name}") == ["1 Mara", "2 Tom"]
+}
+
 test "a setting can be written in full" {
   expect parse("a.txt", header.replace("INT", "Interior")).scene.setting == :interior
   exterior = each("EXT", "ext.", "Exterior")
