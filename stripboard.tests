@@ -47,6 +47,8 @@ test "a sheet that mentions a board is still a sheet" {
 
 test "a folder with no sheets is refused" { expect scene_numbers() fails NoSheets {} }
 
+expect "{NoSheets {}}" == "the folder has no breakdown sheets"
+
 test "a bad sheet is named by its path" {
   put_sheet("1.txt", "1")
   put_sheet("act 2/2.txt", "2", "Stunt: S1 = Fall")
@@ -112,6 +114,17 @@ test "the director's order is only overwritten on request" {
 
   made = write_board(:replace)
   expect saved_board() == board_file.render(made)
+}
+
+test "a caller who doesn't choose keeps the board that's there" {
+  put_sheet("1.txt", "1")
+  Fs.write_file("board", "stripboard 1\nreordered")
+  expect write(fake_folder().readable, fake_folder(), "board") fails io.Error {
+    reason: :exists,
+    ..,
+  }
+
+  expect saved_board() == "stripboard 1\nreordered"
 }
 
 test "the board can't be written outside the folder that was granted" {

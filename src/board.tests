@@ -20,6 +20,8 @@ test "a total that doesn't fit is refused" {
   expect build([longest, sample("2", eighths: 1)]) fails TooLong {}
 }
 
+expect "{TooLong {}}" == "the sheets' lengths add up to more than 9223372036854775807 eighths"
+
 fn table_of(sheets: [Sheet]) -> List<Text> {
   build(sheets).element_table().map(row => {
     "{row.element.id} {row.element.name}: {row.scenes.join(" ")}"

@@ -84,6 +84,14 @@ test "an element needs an ID and a name" {
   expect parse("a.txt", header + line) fails BadSheet { line: 5, mistake: :invalid_element, .. }
 }
 
+test "a refusal says what the line should look like" {
+  expect refusal("Scene: 1, 2") == "a.txt:1: scene must be one word without , or #, such as 12A"
+  expect refusal("Brass key")
+    == "a.txt:1: expected Scene:, Eighths:, Setting:, Time:, Cast:, Prop: or Vehicle:"
+  expect refusal("Cast: Old Tom")
+    == "a.txt:1: expected a one-word ID without , or # and a name, as in P4 = Brass key"
+}
+
 test "a control character can't reach the board" {
   expect refusal(header + "Cast: 1 = \u{1b}[2J") == "a.txt:5: the line has a control character"
 }
