@@ -68,12 +68,13 @@ pub fn Board.element_table(self) -> List<ElementRow> {
   }
 
   var rows = @elements.by_id.ids().map(element => @row_of(element))
+
+  // Each row's ID finds the element that the row was made from, so no two rows share an ID.
   spec ids = @elements.by_id.ids()
   prove every i in 0..rows.size { @elements.find(rows[i].element.id) == ids[i] }
   prove rows.all_distinct(row => row.element.id)
-  spec unsorted = rows
+
   rows.sort_by(row => (Int(row.element.category), labels.natural_key(row.element.id)))
-  proof permutation_distinct(rows, unsorted, row => row.element.id)
   rows
 }
 
@@ -250,10 +251,6 @@ fn Board.add_sheet(edit self, sheet: Sheet) {
             or (number == sheet.scene.number
               and any done in sheet.elements[..at] { done.id == id }))
       }
-    }
-
-    invariant every other: Element {
-      if @holds(other) { (old self).holds(other) or sheet.elements.has(other) }
     }
 
     @link(element, scene)

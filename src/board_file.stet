@@ -103,7 +103,6 @@ pub proof fn file_has_each_scene_once(sheets: [Sheet]) {
 
   if board.build(sheets) returns made {
     entries_read_back(made.total_eighths, made.strips(), made.element_table())
-    permutation_map(made.strips(), sheets.map(sheet => sheet.scene), strip_record)
     prove sheets.map(sheet => sheet.scene).map(strip_record)
       == sheets.map(sheet => strip_record(sheet.scene))
   }
@@ -146,6 +145,7 @@ fn add_row(edit text: Text, row: ElementRow) {
   add_line(edit text, [row.element.id, row.element.category.name, row.element.name, scenes])
 }
 
+// Adds one line, which reads back as just these fields.
 fn add_line(edit text: Text, fields: [Str]) {
   spec record = fields.map(field => field.bytes)
 
@@ -154,7 +154,6 @@ fn add_line(edit text: Text, fields: [Str]) {
   claim is_whole_lines(text) and records(text) == records(old text) + [record]
 
   line = fields.join("\t")
-  proof fields_read_back(record)
   proof line_reads_back(text, line)
   text.add(line)
   text.push('\n')

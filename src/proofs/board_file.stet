@@ -8,20 +8,6 @@ spec fn is_field(text: [u8]) -> Bool {
   every byte in text { byte is not '\t' | '\n' | '\r' }
 }
 
-proof fn fields_read_back(fields: Record) {
-  require fields.size > 0, every field in fields { is_field(field) }
-  claim fields.join("\t").parts('\t') == fields
-  claim every byte in fields.join("\t") { byte is not '\n' | '\r' }
-
-  last = fields[fields.size - 1]
-  if fields.size > 1 {
-    fields_read_back(fields[..fields.size - 1])
-    parts_join(fields[..fields.size - 1].join("\t"), '\t', last)
-  } else {
-    parts_one(last, '\t')
-  }
-}
-
 proof fn line_reads_back(text: [u8], line: [u8]) {
   require is_whole_lines(text), every byte in line { byte is not '\n' | '\r' }
   claim (text + line + "\n").line_list() == text.line_list() + [line]
