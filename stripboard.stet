@@ -11,7 +11,6 @@ import ./src/board_file
 import ./src/conflicts
 import ./src/element
 import ./src/folder
-import ./src/labels
 import ./src/scene
 import ./src/sheet
 
@@ -19,8 +18,6 @@ pub type Board = board.Board
 pub type ElementRow = board.ElementRow
 pub type Element = element.Element
 pub type Category = element.Category
-pub type Name = element.Name
-pub type Label = labels.Label
 pub type Scene = scene.Scene
 pub type Eighths = scene.Eighths
 pub type Setting = scene.Setting

@@ -198,3 +198,12 @@ test "whatever fails, the director's order is kept" {
   expect simulate(() => write_board()) fails io.Error { .. }
   expect saved_board() == "stripboard 1\nreordered"
 }
+
+test "a caller can search a board for any text" (text: Text) {
+  put_sheet("1.txt", "1", "Cast: 1 = Mara")
+  made = from_folder(fake_folder().readable)
+  row = made.element_table()[0]
+  expect row.scenes.has(text) == (text == "1")
+  expect made.strips().map(strip => strip.number).has(text) == (text == "1")
+  expect made.element_table().map(listed => listed.element.id).has(text) == (text == "1")
+}

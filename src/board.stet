@@ -2,8 +2,8 @@
 
 import idmap { Id, IdMap, ManyToMany, NamedIdMap }
 import ./conflicts { Conflict }
-import ./element { Element }
-import ./labels { Label }
+import ./element { Element, fits_on_a_line }
+import ./labels
 import ./scene { Eighths, Scene }
 import ./sheet { Sheet }
 
@@ -17,6 +17,11 @@ pub type Board {
   claim @total_eighths == @scenes.values.sum(scene => scene.eighths)
   // No scene is on two strips.
   claim @scenes.values.all_distinct(scene => scene.number)
+  // Nothing on the board could break a line of its file.
+  claim every scene in @scenes.values { labels.is_label(scene.number) }
+  claim every element: Id<Element> {
+    if @elements.get(element) is some(found) { fits_on_a_line(found) }
+  }
   // Every link finds its element and its scene.
   claim @uses.joins(@elements.by_id, @scenes)
   // An element is filed under its ID, and under nothing else.
@@ -36,7 +41,12 @@ pub type Board {
   }
 
 // An element, and the numbers of the scenes that use it, in script order.
-pub data ElementRow { element: Element, scenes: List<Label> }
+pub data ElementRow { element: Element, scenes: List<Text> }
+
+// True if nothing in the row could break its line in a board's file.
+pub spec fn is_printable(row: ElementRow) -> Bool {
+  fits_on_a_line(row.element) and every number in row.scenes { labels.is_label(number) }
+}
 
 // The sheets' lengths add up to more than an Int holds.
 pub data TooLong {}
@@ -58,6 +68,7 @@ pub fn Board.element_table(self) -> List<ElementRow> {
   claim every row in result { @has_links_of(row) }
   claim every row in result { @holds(row.element) }
   claim every row in result { row.scenes.all_distinct(number => number) }
+  claim every row in result { is_printable(row) }
   claim result.all_distinct(row => row.element.id)
   claim every id: Text {
     every number: Text {
@@ -96,7 +107,7 @@ fn Board.row_of(self, element: Id<Element>) -> ElementRow {
   require @elements.has(element)
   claim result.element == @elements.at(element)
   claim @links_to_strips(result) and @has_links_of(result)
-  claim result.scenes.all_distinct(number => number)
+  claim result.scenes.all_distinct(number => number) and is_printable(result)
 
   ElementRow {
     element: @elements.at(element),
@@ -260,6 +271,7 @@ fn Board.add_sheet(edit self, sheet: Sheet) {
 // An element keeps the spelling that it had in its first scene, and is linked to a scene only once.
 fn Board.link(edit self, element: Element, scene: Id<Scene>) {
   require @scenes.has(scene)
+  proved require fits_on_a_line(element)
   claim every other: Text {
     every number: Text {
       @links(other, number)

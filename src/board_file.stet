@@ -6,6 +6,7 @@
 part proofs/board_file
 
 import ./board { Board, ElementRow }
+import ./labels
 import ./scene { Scene }
 import ./sheet { Sheet }
 
@@ -124,7 +125,7 @@ pub proof fn file_has_each_row_once(made: Board) {
 }
 
 fn add_strip(edit text: Text, scene: Scene) {
-  proved require is_whole_lines(text)
+  proved require is_whole_lines(text) and labels.is_label(scene.number)
   claim is_whole_lines(text) and records(text) == records(old text) + [strip_record(scene)]
 
   color = scene.color().name
@@ -138,7 +139,7 @@ fn add_strip(edit text: Text, scene: Scene) {
 }
 
 fn add_row(edit text: Text, row: ElementRow) {
-  proved require is_whole_lines(text)
+  proved require is_whole_lines(text) and board.is_printable(row)
   claim is_whole_lines(text) and records(text) == records(old text) + [row_record(row)]
 
   scenes = row.scenes.join(", ")

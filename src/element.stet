@@ -1,14 +1,16 @@
 // The cast, props and vehicles that scenes need.
 
 import unicode
-import ./labels { Label }
+import ./labels
 
 pub type Category = cast | prop | vehicle
 
-// A name is one field of one line in a board's file.
-pub type Name = Text where it.bytes.all(byte => byte is not '\t' | '\n' | '\r')
+pub data Element { id: Text, category: Category, name: Text }
 
-pub data Element { id: Label, category: Category, name: Name }
+// Returns true if the ID and the name can each be one field of one line in a board's file.
+pub fn fits_on_a_line(element: Element) -> Bool {
+  labels.is_label(element.id) and element.name.bytes.all(byte => byte is not '\t' | '\n' | '\r')
+}
 
 // What makes two mentions the same element, whatever IDs they were given.
 pub type Identity = (Category, Text)

@@ -2,27 +2,33 @@
 
 import unicode
 
-// A scene number or an ID. In a board's file, a tab, a line break or a comma would split one in
-// two, and a # could turn its line into a comment.
-pub type Label = Text
-  where not it.is_empty() and it.bytes.all(byte => byte is not '\t' | '\n' | '\r' | ',' | '#')
-
 // A run of digits, or of other characters. Runs of digits come first, and the shorter of two comes
 // before the longer, which puts 9 before 10 however many digits there are.
 pub data Run { is_text: Bool, digit_count: Int, bytes: List<u8> }
 
 pub Run is Ordered
 
+// Returns true if the text can be a scene number or an ID. In a board's file, a tab, a line break
+// or a comma would split one in two, and a # could turn its line into a comment.
+//
+// This isn't a type, since a caller who searched a list of them for other text would then panic.
+pub fn is_label(text: Str) -> Bool {
+  not text.is_empty() and text.bytes.all(byte => byte is not '\t' | '\n' | '\r' | ',' | '#')
+}
+
 // Returns the standard spelling of a scene number or an ID, so that 012a and 12A are the same one.
-// Returns none for anything but one word that makes a Label.
-pub fn parse(text: Str) -> Label? {
+// Returns none for anything but one word that makes a label.
+pub fn parse(text: Str) -> Text? {
+  claim if result is some(label) { is_label(label) }
+
   if text.chars.any(c => c.is_space()) { return none }
 
   upper = unicode.nfc(unicode.upper(text))
   (prefix, number) = split_at_first_digit(upper)
   (zeros, rest) = unicode.split_prefix_where(number, c => c == '0')
   is_zero = not zeros.is_empty() and not starts_with_digit(rest)
-  Label.of("{prefix}{if is_zero { "0" } else { "" }}{rest}")
+  label = "{prefix}{if is_zero { "0" } else { "" }}{rest}"
+  if is_label(label) { label } else { none }
 }
 
 // Returns a key that sorts 2 before 10, and P2 before P10.

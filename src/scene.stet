@@ -1,7 +1,5 @@
 // A scene, and the color of its strip.
 
-import ./labels { Label }
-
 pub table Setting | label: Str {
   interior        | "INT"
   exterior        | "EXT"
@@ -18,7 +16,7 @@ pub type Color = white | yellow | blue | green
 pub type Eighths = Int where it >= 0
 
 // `number` is text, since a revised script has scenes such as 12A.
-pub data Scene { number: Label, eighths: Eighths, setting: Setting, time: Time }
+pub data Scene { number: Text, eighths: Eighths, setting: Setting, time: Time }
 
 table conventional_color(setting: Setting, time: Time) -> Color {
   :interior | :day   => :white

@@ -1,12 +1,18 @@
 // Reads the text of one breakdown sheet. README.md describes the format.
 
 import unicode
-import ./element { Category, Element, Name }
-import ./labels { Label }
+import ./element { Category, Element, fits_on_a_line }
+import ./labels
 import ./scene { Eighths, Scene, Setting, Time }
 
 // `file` is the sheet's path inside the folder.
-pub data Sheet { file: Text, scene: Scene, elements: List<Element> }
+pub type Sheet {
+  pub readonly file: Text,
+  pub readonly scene: Scene,
+  pub readonly elements: List<Element>,
+}
+  // Nothing on a sheet could break a line of the board's file.
+  claim labels.is_label(@scene.number) and @elements.all(fits_on_a_line)
 
 // What every sheet has to say exactly once.
 pub type Field = scene | eighths | setting | time
@@ -50,12 +56,14 @@ pub BadSheet is Shown {
 
 // What the lines so far have said.
 type Draft {
-  number: Label? = none,
+  number: Text? = none,
   eighths: Eighths? = none,
   setting: Setting? = none,
   time: Time? = none,
   elements: List<Element> = [],
 }
+  claim if @number is some(number) { labels.is_label(number) }
+  claim @elements.all(fits_on_a_line)
 
 pub fn parse(file: Str, text: Str) -> Sheet {
   var draft = Draft {}
@@ -140,5 +148,6 @@ fn parse_setting(value: Str) -> Setting? {
 fn parse_element(category: Category, value: Str) -> Element? {
   (id, some(name)) = value.cut('=') else return none
   if name.is_blank() { return none }
-  Element { id: try labels.parse(id.trim()), category, name: try Name.of(name.trim()) }
+  parsed = Element { id: try labels.parse(id.trim()), category, name: name.trim() }
+  if fits_on_a_line(parsed) { parsed } else { none }
 }

@@ -16,13 +16,16 @@ proof fn line_reads_back(text: [u8], line: [u8]) {
 }
 
 proof fn scenes_read_back(row: ElementRow) {
-  require row.scenes.size > 0
+  require row.scenes.size > 0, board.is_printable(row)
   claim row_record(row)[3].text_parts(", ") == row.scenes.map(number => number.bytes)
 }
 
 proof fn entries_read_back(total: Int, scenes: [Scene], table_rows: [ElementRow]) {
   spec strips = scenes.map(strip_record)
   spec rows = table_rows.map(row_record)
+
+  require every scene in scenes { labels.is_label(scene.number) }
+  require every row in table_rows { board.is_printable(row) }
 
   claim with_fields(5, file_of(total, strips, rows)) == strips
   claim with_fields(4, file_of(total, strips, rows)) == rows
