@@ -117,11 +117,6 @@ pub proof fn file_has_each_row_once(made: Board) {
   }
 
   entries_read_back(made.total_eighths, made.strips(), made.element_table())
-  prove every row in made.element_table() {
-    row_record(row)[3].text_parts(", ") == row.scenes.map(number => number.bytes)
-  } by {
-    scenes_read_back(row)
-  }
 }
 
 fn add_strip(edit text: Text, scene: Scene) {

@@ -95,6 +95,7 @@ fn find_repeated_scene(sheets: [Sheet]) -> Conflict? {
 
   var positions = Map<Text, Size>()
   for at, sheet in sheets {
+    // The map has every scene so far, each with the position of its sheet.
     invariant every i in 0..at { positions.has(sheets[i].scene.number) }
     invariant every number, i in positions { i < at and sheets[i].scene.number == number }
 

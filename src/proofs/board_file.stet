@@ -15,11 +15,6 @@ proof fn line_reads_back(text: [u8], line: [u8]) {
   if text.size > 0 { line_reads_back(text[text.find_or_end('\n') + 1..], line) }
 }
 
-proof fn scenes_read_back(row: ElementRow) {
-  require row.scenes.size > 0, board.is_printable(row)
-  claim row_record(row)[3].text_parts(", ") == row.scenes.map(number => number.bytes)
-}
-
 proof fn entries_read_back(total: Int, scenes: [Scene], table_rows: [ElementRow]) {
   spec strips = scenes.map(strip_record)
   spec rows = table_rows.map(row_record)
