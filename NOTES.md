@@ -13,6 +13,9 @@
 4. Every element in the table links to at least one scene that's on the board.
 5. If two sheets give one ID to different elements, or one element two IDs, nothing is written and both sheets are named.
 6. The director's order is never overwritten, unless the caller asks for that.
+7. Every file in the folder is read as a sheet, unless it's hidden or a board.
+8. The saved file says just what the board does, and that's the board which the caller gets.
+9. Each element on a sheet has one row in the table, which lists each of its scenes once.
 
 ## Other rules
 - Scene numbers and IDs are written in capitals, and without zeros at the start of their first number, so `012a` is scene `12A` and `p01` is ID `P1`.
