@@ -35,3 +35,11 @@ test "a scene can't have two sheets" {
   expect report([sample("12a"), sample("2"), sample("012A")])
     == "scene 12A is on both 12a.txt and 012A.txt"
 }
+
+test "an invisible character doesn't hide a conflict" {
+  first = sample("1", "Cast: 1 = Mara")
+  expect find([first, sample("2", "Cast: 2 = Mara\u{200b}")])
+    is some(:two_ids_for_one_element(_, _))
+  expect find([first, sample("2", "Cast: \u{200e}1 = Tom")]) is some(:one_id_for_two_elements(_, _))
+  expect find([first, sample("1\u{feff}")]) is some(:one_scene_on_two_sheets(_, _, _))
+}
