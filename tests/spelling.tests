@@ -1,0 +1,80 @@
+// Which spellings are the same name, ID or scene number. The proofs about conflicts take that as
+// given, so it's tested here, by what a caller gets for two sheets.
+
+import grants { fake_folder }
+import stripboard
+import system { FakeDisk }
+import unicode
+
+with Fs, Disk, FileInfo, FileControl = FakeDisk.new()
+
+// Returns the kind of conflict between two sheets, or else how many rows their table has.
+fn outcome(first: Str, second: Str) -> Text {
+  Fs.write_file("a", "Eighths: 8\nSetting: INT\nTime: DAY\n{first}")
+  Fs.write_file("b", "Eighths: 8\nSetting: INT\nTime: DAY\n{second}")
+  board = stripboard.from_folder(fake_folder().readable) catch stripboard.Conflict(conflict) {
+    return match conflict {
+      :one_id_for_two_elements(_, _) => "one ID"
+      :two_ids_for_one_element(_, _) => "two IDs"
+      :one_scene_on_two_sheets(_, _, _) => "one scene"
+    }
+  }
+
+  board.element_table().size.with_noun("row", "rows")
+}
+
+fn outcome_of_props(first: Str, second: Str) -> Text {
+  outcome("Scene: 1\nProp: {first}", "Scene: 2\nProp: {second}")
+}
+
+fn expect_same_name(a: Str, b: Str) {
+  expect outcome_of_props("1 = {a}", "1 = {b}") == "1 row"
+  expect outcome_of_props("1 = {a}", "2 = {b}") == "two IDs"
+}
+
+fn expect_same_label(a: Str, b: Str) {
+  expect outcome_of_props("{a} = Key", "{b} = Key") == "1 row"
+  expect outcome_of_props("{a} = Key", "{b} = Map") == "one ID"
+  expect outcome("Scene: {a}", "Scene: {b}") == "one scene"
+}
+
+fn chars_where(is_wanted: fn(Char) -> Bool) -> List<Char> {
+  var found = List<Char>()
+  for code in 0..=0x10ffff {
+    if Char.of(u32(code)) is some(c) and is_wanted(c) { found.push(c) }
+  }
+
+  found
+}
+
+const invisible: List<Char> = chars_where(c => unicode.is_default_ignorable(c))
+
+// Puts the character before, between and after all of the text's own.
+fn scattered(text: Str, extra: Char) -> Text {
+  "{extra}" + text.char_list().map(c => "{c}{extra}").join("")
+}
+
+test "what can't be seen never makes another name, ID or scene" {
+  for c in invisible {
+    expect_same_name("Ren\u{e9}e's hat", scattered(" Rene\u{301}e's  hat ", c))
+    expect_same_label("P10", scattered(" p010 ", c))
+  }
+}
+
+test "what can't be seen isn't a name, an ID or a scene number" {
+  for c in invisible {
+    for lines in ["Scene: {c}", "Scene: 1\nProp: {c} = Key", "Scene: 1\nProp: 1 = {c} {c}"] {
+      expect outcome(lines, "Scene: 2") fails stripboard.BadSheet { file: "a", .. }
+    }
+  }
+}
+
+test "names, IDs and scenes that differ by a letter, a digit or a sign are different" {
+  signs = chars_where(c => c is '!'..='~' and c is not 'a'..='z' | ',' | '#' | '=')
+  for at, a in signs {
+    for b in signs[..at] {
+      expect outcome("Scene: 1{a}\nProp: 1{a} = Key {a}", "Scene: 1{b}\nProp: 1{b} = Key {b}")
+        == "2 rows"
+    }
+  }
+}
