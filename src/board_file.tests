@@ -57,3 +57,8 @@ test "nothing on a sheet can add a line or a field to the file" (
   expect lines[1] == [only.scene.number[..], "white", "INT", "DAY", "8"]
   expect lines[2..].all(row => row.size == 4 and row[3] == only.scene.number)
 }
+
+test "a name keeps the invisible characters that it's drawn with" {
+  name = "\u{639}\u{644}\u{6cc}\u{200c}\u{631}\u{636}\u{627}"
+  expect render(board.build([sample("1", "Cast: 1 = {name}")])).lines().has("1\tcast\t{name}\t1")
+}

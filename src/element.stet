@@ -2,6 +2,7 @@
 
 import unicode
 import ./labels
+import ./spelling
 
 pub type Category = cast | prop | vehicle
 
@@ -15,8 +16,9 @@ pub fn fits_on_a_line(element: Element) -> Bool {
 // What makes two mentions the same element, whatever IDs they were given.
 pub type Identity = (Category, Text)
 
-// Names are typed by hand, so "MARA" and "Mara" are one person.
-pub fn Element.identity(self) -> Identity { (@category, unicode.name_key(@name)) }
+// Names are typed by hand, so "MARA" and "Mara" are one person. The name itself keeps its invisible
+// characters, since Persian and other scripts need some of them to be drawn properly.
+pub fn Element.identity(self) -> Identity { (@category, unicode.name_key(spelling.plain(@name))) }
 
 // Describes the element for a message, as in: prop "Brass key".
 pub fn Element.description(self) -> Text { "{@category.name} \"{@name}\"" }

@@ -1,6 +1,7 @@
 // Scene numbers and element IDs: how they're spelled, and how they're ordered.
 
 import unicode
+import ./spelling
 
 // A run of digits, or of other characters. Runs of digits come first, and the shorter of two comes
 // before the longer, which puts 9 before 10 however many digits there are.
@@ -21,9 +22,10 @@ pub fn is_label(text: Str) -> Bool {
 pub fn parse(text: Str) -> Text? {
   claim if result is some(label) { is_label(label) }
 
-  if text.chars.any(c => c.is_space()) { return none }
+  word = spelling.plain(text)
+  if word.has(' ') { return none }
 
-  upper = unicode.nfc(unicode.upper(text))
+  upper = unicode.nfc(unicode.upper(word))
   (prefix, number) = split_at_first_digit(upper)
   (zeros, rest) = unicode.split_prefix_where(number, c => c == '0')
   is_zero = not zeros.is_empty() and not starts_with_digit(rest)

@@ -4,6 +4,7 @@ import unicode
 import ./element { Category, Element, fits_on_a_line }
 import ./labels
 import ./scene { Eighths, Scene, Setting, Time }
+import ./spelling
 
 // `file` is the sheet's path inside the folder.
 pub type Sheet {
@@ -147,7 +148,7 @@ fn parse_setting(value: Str) -> Setting? {
 // Without the =, a forgotten ID would turn "Old Tom" into Tom with the ID OLD.
 fn parse_element(category: Category, value: Str) -> Element? {
   (id, some(name)) = value.cut('=') else return none
-  if name.is_blank() { return none }
-  parsed = Element { id: try labels.parse(id.trim()), category, name: name.trim() }
+  if spelling.plain(name).is_empty() { return none }
+  parsed = Element { id: try labels.parse(id), category, name: name.trim() }
   if fits_on_a_line(parsed) { parsed } else { none }
 }
