@@ -43,3 +43,11 @@ test "an invisible character doesn't hide a conflict" {
   expect find([first, sample("2", "Cast: \u{200e}1 = Tom")]) is some(:one_id_for_two_elements(_, _))
   expect find([first, sample("1\u{feff}")]) is some(:one_scene_on_two_sheets(_, _, _))
 }
+
+test "a curly apostrophe or a typeset hyphen doesn't hide a conflict" {
+  first = sample("1", "Prop: P-1 = Mara's key")
+  expect report([first, sample("2", "Prop: P-2 = Mara\u{2019}s key")])
+    == "prop \"Mara's key\" has ID P-1 in 1.txt, but ID P-2 in 2.txt"
+  expect report([first, sample("2", "Prop: P\u{2011}1 = Map")])
+    == `ID P-1 is prop "Mara's key" in 1.txt, but prop "Map" in 2.txt`
+}
