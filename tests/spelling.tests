@@ -69,6 +69,30 @@ test "what can't be seen isn't a name, an ID or a scene number" {
   }
 }
 
+// What's typed, and what an editor may put in its place, in English or in German.
+table Keystroke  | typed: Str | typeset: Str {
+  letter         | "a"        | "a"
+  digit          | "7"        | "7"
+  apostrophe     | "'"        | "\u{2019}"
+  opening_single | "'"        | "\u{2018}"
+  low_single     | "'"        | "\u{201a}"
+  opening_double | "\""       | "\u{201c}"
+  closing_double | "\""       | "\u{201d}"
+  low_double     | "\""       | "\u{201e}"
+  hyphen         | "-"        | "\u{2010}"
+  fixed_hyphen   | "-"        | "\u{2011}"
+  en_dash        | "-"        | "\u{2013}"
+  em_dash        | "-"        | "\u{2014}"
+  ellipsis       | "..."      | "\u{2026}"
+}
+
+test "the same keystrokes are the same name, ID or scene in any editor" (keys: List<Keystroke>) {
+  typed = "x" + keys.map(key => key.typed).join("")
+  typeset = "x" + keys.map(key => key.typeset).join("")
+  expect_same_name(typed, typeset)
+  expect_same_label(typed, typeset)
+}
+
 test "names, IDs and scenes that differ by a letter, a digit or a sign are different" {
   signs = chars_where(c => c is '!'..='~' and c is not 'a'..='z' | ',' | '#' | '=')
   for at, a in signs {
