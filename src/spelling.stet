@@ -2,13 +2,21 @@
 
 import unicode
 
-// Returns the text's words, with one space between them and no invisible characters. Text that's
-// pasted from a PDF or a web page often has a soft hyphen, a zero-width space or a direction mark.
+// Returns the text as a typewriter would have it, with one space between its words.
 pub fn plain(typed: Str) -> Text {
-  var visible = ""
+  var text = ""
   for c in typed.chars {
-    if not unicode.is_default_ignorable(c) { visible.push_char(c) }
+    match c {
+      // Some editors put these in as one types, and others don't.
+      '\u{2018}'..='\u{201b}' => text.push('\'')
+      '\u{201c}'..='\u{201f}' => text.push('"')
+      '\u{2010}'..='\u{2015}' => text.push('-')
+      '\u{2026}' => text.add("...")
+      // Pasted text often has a soft hyphen, a zero-width space or a direction mark.
+      _ if unicode.is_default_ignorable(c) => {}
+      else => text.push_char(c)
+    }
   }
 
-  unicode.words(visible).join(" ")
+  unicode.words(text).join(" ")
 }
