@@ -32,3 +32,9 @@ test "scenes sort as they do in a script" {
   ]
   expect numbers.reversed().sorted_by(number => script_key(number)) == numbers
 }
+
+test "zeros before a later number don't change its place" {
+  numbers: List<Text> = ["101-01", "101-2", "101-003", "101-10"]
+  expect numbers.reversed().sorted_by(number => script_key(number)) == numbers
+  expect numbers.reversed().sorted_by(id => natural_key(id)) == numbers
+}
