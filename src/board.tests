@@ -82,3 +82,24 @@ test "the table agrees with a plain search of the sheets" (casts: List<List<Few>
 
   expect table_of(sheets_of(plans)) == expected
 }
+
+// One of the numbers in a label such as 101-07-2, and how many zeros are typed before it.
+type Part { value: u16, zeros: Few }
+
+fn label_of(parts: [Part]) -> Text {
+  "1" + parts.map(part => "-{"0".repeat(part.zeros)}{part.value}").join("")
+}
+
+fn values_in(label: Str) -> List<Int> { label.split('-').filter_map(number => number.to_int()) }
+
+test "strips and rows are in order of their numbers' values" (drawn: List<List<Part>>) {
+  numbers = Set.of(drawn.map(parts => label_of(parts))).keys()
+  sheets = numbers.map(number => sample(number, "Prop: {number} = Prop {number}"))
+  board = build(sheets)
+  expect board.strips().map(strip => values_in(strip.number)).is_sorted()
+  expect board.element_table().map(row => values_in(row.element.id)).is_sorted()
+
+  // Even between 1-5 and 1-05, the order doesn't depend on what the files are called.
+  expect build(sheets.reversed()).strips() == board.strips()
+  expect table_of(sheets.reversed()) == table_of(sheets)
+}
