@@ -19,7 +19,7 @@
 
 ## Other rules
 - Scene numbers and IDs are written in capitals, and without zeros at the start of their first number, so `012a` is scene `12A` and `p01` is ID `P1`.
-- Script order is by number, with A12 before 12, and 12A after it. A scene number without digits comes first.
+- Script order is by number, with A12 before 12, and 12A after it. Each number in it counts by its value, so 101-01 is before 101-2. A scene number without digits comes first.
 - The table lists the cast, then the props, then the vehicles, each by ID, with 2 before 10.
 - An element's name is spelled as it is in its first scene. An accent makes a different name.
 - Invisible characters, such as a soft hyphen, a zero-width space or a direction mark, are dropped from a scene number or an ID. A name keeps them, but they don't make it a different name, and it can't consist of them alone.

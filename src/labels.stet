@@ -3,8 +3,9 @@
 import unicode
 import ./spelling
 
-// A run of digits, or of other characters. Runs of digits come first, and the shorter of two comes
-// before the longer, which puts 9 before 10 however many digits there are.
+// A run of digits without its leading zeros, or a run of other characters. Runs of digits come
+// first, and the shorter of two comes before the longer, which puts 9 before 10 however many digits
+// there are.
 pub data Run { is_text: Bool, digit_count: Int, bytes: List<u8> }
 
 pub Run is Ordered
@@ -33,19 +34,22 @@ pub fn parse(text: Str) -> Text? {
   if is_label(label) { label } else { none }
 }
 
-// Returns a key that sorts 2 before 10, and P2 before P10.
-pub fn natural_key(label: Str) -> List<Run> {
-  label.bytes.chunks_by(byte => byte.is_digit()).map(run => {
-    digit_count = run.count(byte => byte.is_digit())
-    Run { is_text: digit_count == 0, digit_count, bytes: run }
-  })
-}
+// Returns a key that sorts 2 before 10, and P2 before P10. Spelling decides between 1.05 and 1.5.
+pub fn natural_key(label: Str) -> (List<Run>, Text) { (runs_of(label), label) }
 
 // Returns a key that sorts scenes as a script does. A scene that's inserted before 12 is A12, and
 // one that's inserted after it is 12A.
-pub fn script_key(scene_number: Str) -> (List<Run>, Bool, Text) {
+pub fn script_key(scene_number: Str) -> (List<Run>, Bool, Text, Text) {
   (prefix, number) = split_at_first_digit(scene_number)
-  (natural_key(number), prefix.is_empty(), prefix)
+  (runs_of(number), prefix.is_empty(), prefix, number)
+}
+
+fn runs_of(label: Str) -> List<Run> {
+  label.bytes.chunks_by(byte => byte.is_digit()).map(run => {
+    bytes = run[run.skip(0, "0")..]
+    is_text = not run.any(byte => byte.is_digit())
+    Run { is_text, digit_count: bytes.count(byte => byte.is_digit()), bytes }
+  })
 }
 
 fn split_at_first_digit(text: Str) -> (Str, Str) {
