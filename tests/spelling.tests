@@ -69,6 +69,14 @@ test "what can't be seen isn't a name, an ID or a scene number" {
   }
 }
 
+test "a letter's case never makes another name, ID or scene" {
+  letters = unicode.case_pairs().filter_map(code => Char.of(u32(code)))
+  for pair in letters.chunks(2) {
+    expect_same_name("{pair[0]}", "{pair[1]}")
+    expect_same_label("{pair[0]}", "{pair[1]}")
+  }
+}
+
 // What's typed, and what an editor may put in its place, in English or in German.
 table Keystroke  | typed: Str | typeset: Str {
   letter         | "a"        | "a"
