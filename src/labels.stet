@@ -26,7 +26,8 @@ pub fn parse(text: Str) -> Text? {
   word = spelling.plain(text)
   if word.has(' ') { return none }
 
-  upper = unicode.nfc(unicode.upper(word))
+  // The key comes first, since a letter can have two capitals, as ß has SS and ẞ.
+  upper = unicode.nfc(unicode.upper(unicode.name_key(word)))
   (prefix, number) = split_at_first_digit(upper)
   (zeros, rest) = unicode.split_prefix_where(number, c => c == '0')
   is_zero = not zeros.is_empty() and not starts_with_digit(rest)
