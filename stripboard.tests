@@ -79,6 +79,20 @@ test "whatever fails, a board has all of the scenes or isn't made" {
   expect numbers == ["1", "2", "3"]
 }
 
+test "a subfolder that's renamed during a call doesn't lose its scenes" {
+  put_sheet("act 1/1.txt", "1")
+  put_sheet("act 2/2.txt", "2")
+  (numbers, _) = simulate(
+    only: [],
+    () => tasks.all(
+      () => some(scene_numbers()) catch io.Error(_) { none },
+      () => io.rename("act 2", "act two"),
+    ),
+  )
+
+  if numbers is some(found) { expect found == ["1", "2"] }
+}
+
 fn write_board(if_exists: IfExists = :refuse) -> Board {
   write(fake_folder().readable, fake_folder(), "board", if_exists)
 }
