@@ -93,6 +93,25 @@ test "a subfolder that's renamed during a call doesn't lose its scenes" {
   if numbers is some(found) { expect found == ["1", "2"] }
 }
 
+test "whatever is moved during a call, a board has all of the scenes or isn't made" {
+  for number, path in ["0.txt", "a/1.txt", "a/night/2.txt", "b/3.txt"] {
+    put_sheet(path, "{number}")
+  }
+
+  source = each<Path>("0.txt", "a/1.txt", "a/night/2.txt", "b/3.txt", "a/night", "b")
+  target = each<Path>("moved", "a/moved")
+  (numbers, _) = simulate(
+    only: [],
+    () => tasks.all(
+      () => some(scene_numbers()) catch io.Error { reason: :missing | :changed, .. } { none },
+      () => io.rename(source, target),
+    ),
+  )
+
+  // A caller that was refused can simply try again.
+  expect (numbers else scene_numbers()) == ["0", "1", "2", "3"]
+}
+
 fn write_board(if_exists: IfExists = :refuse) -> Board {
   write(fake_folder().readable, fake_folder(), "board", if_exists)
 }
