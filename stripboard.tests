@@ -112,6 +112,12 @@ test "whatever is moved during a call, a board has all of the scenes or isn't ma
   expect (numbers else scene_numbers()) == ["0", "1", "2", "3"]
 }
 
+test "a board that appears during a call doesn't disturb it" {
+  put_sheet("a/1.txt", "1")
+  (numbers, _) = simulate(only: [], () => tasks.all(scene_numbers, () => write_board()))
+  expect numbers == ["1"]
+}
+
 fn write_board(if_exists: IfExists = :refuse) -> Board {
   write(fake_folder().readable, fake_folder(), "board", if_exists)
 }

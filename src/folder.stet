@@ -22,40 +22,74 @@ pub fn read_sheets(folder: grants.Readable) -> List<Sheet> {
     identical(source, folder) and not has_hidden_part(name)
   }
 
-  // No file that the folder lists is passed over, and no sheet comes from anywhere else.
+  // No file that either listing gives is passed over, and no sheet comes from anywhere else.
+  claim if succeeds { result.size > 0 and list_entries.calls.size == 2 }
   claim if succeeds {
-    any grants.Readable.walk(_) returned listed {
-      result.size > 0 and covers(result, listed) and comes_from(result, listed)
-    }
+    not any grants.Readable.walk(_) returned listed { not covers(result, listed) }
   }
 
-  // It only fails if the folder or a file can't be read, a sheet is bad or there are no sheets.
+  claim if succeeds {
+    any grants.Readable.walk(_) returned listed { comes_from(result, listed) }
+  }
+
+  // It only fails if the folder or a file can't be read, a sheet is bad, there are no sheets, or a
+  // file has appeared.
   claim if fails {
     grants.Readable.walk failed _
       or grants.Readable.read_text failed _
       or sheet.parse failed _
-      or any grants.Readable.walk(_) returned listed { covers([], listed) }
+      or any grants.Readable.walk(_) returned listed { covers([], listed) or is_outdated(listed) }
   }
 
-  var sheets = List<Sheet>()
-  entries = folder.walk(path => {
+  var sheets = List<Sheet>(), known = Set<Text>()
+  entries = list_entries(folder)
+  for at, entry in entries {
+    invariant covers(sheets, entries[..at])
+    invariant comes_from(sheets, entries)
+    invariant every name: Text { known.has(name) == has_file(entries[..at], name) }
+
+    if is_passed_over(entry) { continue }
+    known.add(entry.name)
+    text = folder.read_text(entry.name)
+    if not board_file.is_board(text) { sheets.push(sheet.parse(entry.name, text)) }
+  }
+
+  // A listing can miss a sheet that's moved while it's being made, which a second one then shows.
+  // A board may appear too, if another caller is saving one here.
+  later_entries = list_entries(folder)
+  for at, entry in later_entries {
+    invariant covers(sheets, later_entries[..at])
+
+    if is_passed_over(entry) or known.has(entry.name) { continue }
+    if not board_file.is_board(folder.read_text(entry.name)) {
+      fail io.Error { path: entry.name, reason: :changed }
+    }
+  }
+
+  if sheets.is_empty() { fail NoSheets {} }
+  sheets
+}
+
+fn list_entries(folder: grants.Readable) -> List<io.Entry> {
+  folder.walk(path => {
     // The listing goes into every folder that isn't hidden.
     claim result == not has_hidden_part(path)
 
     not is_hidden(path)
   })
+}
 
-  for at, entry in entries {
-    invariant covers(sheets, entries[..at])
-    invariant comes_from(sheets, entries)
+fn is_passed_over(entry: io.Entry) -> Bool { entry.stat.kind is :folder or is_hidden(entry.name) }
 
-    if entry.stat.kind is :folder or is_hidden(entry.name) { continue }
-    text = folder.read_text(entry.name)
-    if not board_file.is_board(text) { sheets.push(sheet.parse(entry.name, text)) }
+// True if another listing had a visible file that this one lacks.
+spec fn is_outdated(entries: [io.Entry]) -> Bool {
+  any grants.Readable.walk(_) returned later {
+    any entry in later { is_visible_file(entry) and not has_file(entries, entry.name) }
   }
+}
 
-  if sheets.is_empty() { fail NoSheets {} }
-  sheets
+spec fn has_file(entries: [io.Entry], name: Text) -> Bool {
+  any entry in entries { is_visible_file(entry) and entry.name == name }
 }
 
 // True if each visible file has been read, and either is a board or made one of these sheets.
@@ -70,8 +104,7 @@ spec fn covers(sheets: [Sheet], entries: [io.Entry]) -> Bool {
 // True if each of these sheets was made from a visible file.
 spec fn comes_from(sheets: [Sheet], entries: [io.Entry]) -> Bool {
   every found in sheets {
-    was_read_as(found.file, found)
-      and any entry in entries { is_visible_file(entry) and entry.name == found.file }
+    was_read_as(found.file, found) and has_file(entries, found.file)
   }
 }
 
