@@ -29,7 +29,9 @@ pub fn read_sheets(folder: grants.Readable) -> List<Sheet> {
   }
 
   claim if succeeds {
-    any grants.Readable.walk(_) returned listed { comes_from(result, listed) }
+    any grants.Readable.walk(_) returned listed {
+      comes_from(result, listed) and repeats_no_file(result, listed)
+    }
   }
 
   // It only fails if the folder or a file can't be read, a sheet is bad, there are no sheets, or a
@@ -45,7 +47,8 @@ pub fn read_sheets(folder: grants.Readable) -> List<Sheet> {
   entries = list_entries(folder)
   for at, entry in entries {
     invariant covers(sheets, entries[..at])
-    invariant comes_from(sheets, entries)
+    invariant comes_from(sheets, entries[..at])
+    invariant repeats_no_file(sheets, entries)
     invariant every name: Text { known.has(name) == has_file(entries[..at], name) }
 
     if is_passed_over(entry) { continue }
@@ -106,6 +109,11 @@ spec fn comes_from(sheets: [Sheet], entries: [io.Entry]) -> Bool {
   every found in sheets {
     was_read_as(found.file, found) and has_file(entries, found.file)
   }
+}
+
+// True if no file made two sheets, which would conflict, unless the listing itself repeats a name.
+spec fn repeats_no_file(sheets: [Sheet], entries: [io.Entry]) -> Bool {
+  if entries.all_distinct(entry => entry.name) { sheets.all_distinct(found => found.file) }
 }
 
 spec fn was_read_as_board(path: Text) -> Bool {
