@@ -1,8 +1,10 @@
 # Notes
 
 ## Open questions
+- **Should a name be allowed to contain `=` or `#`?** It is, for names such as `Guard #2`. So `Cast: 1 = Mara, 2 = Tom` is one person called "Mara, 2 = Tom", and `Cast: 1 = Mara # lead` is one called "Mara # lead". Neither is an error, and a conflict with the real Mara or Tom can go unnoticed. Refusing a second `=`, and a `#` that stands alone, would catch both, but no name could then have them.
+- **How alike do two spellings have to be?** These count as different, so a conflict between them goes unnoticed: Turkish `Işık` and `IŞIK`, a full-width `１` and `1`, a Cyrillic `а` and a Latin one, and the IDs or scenes `101-01` and `101-1`. They could be merged, but the first would also merge `Sıla` with `Sila`, and the last `1.05` with `1.5`.
 - **Do cast, props and vehicles share one set of IDs?** The spec says that one ID may not go to different elements, so they do: cast member `1` and vehicle `1` conflict. Some productions number each category from 1, and would have to write `1` and `V1`.
-- **What should happen to a board that's already there?** The spec doesn't say, and the director may have reordered it. So it's kept and the call fails, unless the caller asks to replace it. A replaced board starts again in script order.
+- **What should happen to a board that's already there?** The spec doesn't say, and the director may have reordered it. So it's kept and the call fails, unless the caller asks to replace it. A replaced board starts again in script order. `:replace` overwrites whatever file has the name, even a sheet. It could refuse a file that isn't a board, but would then have to read the output folder.
 - **What about INT/EXT, DAWN or DUSK?** The spec has four combinations, so such a sheet is refused, and its author has to choose.
 - **What does a sheet look like?** The spec gives no format, so README.md defines a plain-text one.
 
