@@ -151,7 +151,11 @@ fn find_id_conflict(sheets: [Sheet]) -> Conflict? {
       invariant every other in sheet.elements[..position] { register.has(other) }
 
       mention = Mention { file: sheet.file, element }
-      if register.add(mention) is some(conflict) { return conflict }
+      if register.add(mention) is some(conflict) {
+        prove is_on(sheets, mention)
+        prove is_real(conflict, sheets)
+        return conflict
+      }
     }
   }
 
