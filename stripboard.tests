@@ -246,3 +246,36 @@ test "a caller can search a board for any text" (text: Text) {
   expect made.strips().map(strip => strip.number).has(text) == (text == "1")
   expect made.element_table().map(listed => listed.element.id).has(text) == (text == "1")
 }
+
+test "a line with two elements, or with a comment after its element, is a bad sheet" {
+  line = each(
+    "Cast: 1 = Mara, 2 = Tom",
+    "Cast: 1 = Mara Prop: P1 = Key",
+    "Prop: P1 = Sign A=B",
+    "Cast: 1 = Mara # lead",
+    "Cast: 1 = Mara #lead",
+    "Cast: 1 = Mara #",
+    "Cast: 1 = Guard # 2",
+    "Cast: 1 = # to be cast",
+  )
+
+  put_sheet("1.txt", "1", line)
+  expect write_board() fails BadSheet { file: "1.txt", line: 5, .. }
+  expect Fs.files.keys() == ["1.txt"]
+}
+
+test "a name may have a # before a digit or inside a word, and a comment may have a =" {
+  lines = [
+    "# lead = Mara",
+    "Cast: 7 = Guard #2",
+    "Cast: 8 = #1 Fan",
+    "Prop: P1 = Key: brass, #2",
+    "Prop: P2 = C# tuning fork",
+  ]
+
+  put_sheet("1.txt", "1", lines.join("\n"))
+  rows = write_board().element_table()
+  expect rows.map(row => "{row.element.id} {row.element.name}")
+    == ["7 Guard #2", "8 #1 Fan", "P1 Key: brass, #2", "P2 C# tuning fork"]
+  expect rows.all(row => row.scenes == ["1"])
+}
