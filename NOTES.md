@@ -1,7 +1,6 @@
 # Notes
 
 ## Open questions
-- **Should a name be allowed to contain `=` or `#`?** It is, for names such as `Guard #2`. So `Cast: 1 = Mara, 2 = Tom` is one person called "Mara, 2 = Tom", and `Cast: 1 = Mara # lead` is one called "Mara # lead". Neither is an error, and a conflict with the real Mara or Tom can go unnoticed. Refusing a second `=`, and a `#` that stands alone, would catch both, but no name could then have them.
 - **How alike do two spellings have to be?** These count as different, so a conflict between them goes unnoticed: Turkish `Işık` and `IŞIK`, a full-width `１` and `1`, a Cyrillic `а` and a Latin one, and the IDs or scenes `101-01` and `101-1`. They could be merged, but the first would also merge `Sıla` with `Sila`, and the last `1.05` with `1.5`.
 - **Do cast, props and vehicles share one set of IDs?** The spec says that one ID may not go to different elements, so they do: cast member `1` and vehicle `1` conflict. Some productions number each category from 1, and would have to write `1` and `V1`.
 - **What should happen to a board that's already there?** The spec doesn't say, and the director may have reordered it. So it's kept and the call fails, unless the caller asks to replace it. A replaced board starts again in script order. `:replace` overwrites whatever file has the name, even a sheet. It could refuse a file that isn't a board, but would then have to read the output folder.
@@ -18,13 +17,14 @@
 7. Every file in the folder is read as a sheet, unless it's hidden or a board.
 8. The saved file says just what the board does, and that's the board which the caller gets.
 9. Each element on a sheet has one row in the table, which lists each of its scenes once.
+10. A line that gives two elements, each with its `=`, never makes a board.
 
 ## Other rules
 - Scene numbers and IDs are written in capitals, and without zeros at the start of their first number, so `012a` is scene `12A` and `p01` is ID `P1`.
 - Script order is by number, with A12 before 12, and 12A after it. Each number in it counts by its value, so 101-01 is before 101-2. A scene number without digits comes first.
 - The table lists the cast, then the props, then the vehicles, each by ID, with 2 before 10.
 - An element's name is spelled as it is in its first scene. An accent makes a different name.
-- Invisible characters, such as a soft hyphen, a zero-width space or a direction mark, are dropped from a scene number or an ID. A name keeps them, but they don't make it a different name, and it can't consist of them alone.
+- Invisible characters, such as a soft hyphen, a zero-width space or a direction mark, are dropped from a scene number or an ID. A name keeps them, but they don't make it a different name, and it can't consist of them alone. They don't count in deciding whether a `#` begins a word or has a digit after it.
 - A curly quote or apostrophe is the same as a straight one, a dash as a hyphen, and an ellipsis as three dots. A scene number or an ID is written with the plain one, and a name as it was typed.
 - A sheet that contradicts itself about an ID is a conflict, which names that sheet twice. One that just repeats an element is fine.
 - A scene may be 0 eighths long, and may have no elements.

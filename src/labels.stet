@@ -57,4 +57,4 @@ fn split_at_first_digit(text: Str) -> (Str, Str) {
   unicode.split_prefix_where(text, c => c is not '0'..='9')
 }
 
-fn starts_with_digit(text: Str) -> Bool { text.get(0) is some(byte) and byte.is_digit() }
+pub fn starts_with_digit(text: Str) -> Bool { text.get(0) is some(byte) and byte.is_digit() }

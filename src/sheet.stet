@@ -25,6 +25,8 @@ pub type Mistake =
   | repeated(Field)
   | invalid(Field)
   | invalid_element
+  | second_element
+  | comment_after_element
 
 // `line` counts from 1, and is none if the mistake is a missing field.
 pub data BadSheet { file: Text, line: Int?, mistake: Mistake }
@@ -45,6 +47,8 @@ pub Mistake is Shown {
       :repeated(field) => "the sheet already has a line for {field.name}"
       :invalid(field) => "{field.name} must be {hint(field)}"
       :invalid_element => "expected a one-word ID without , or # and a name, as in P4 = Brass key"
+      :second_element => "a name can't have =, since each element needs a line of its own"
+      :comment_after_element => "this # begins a comment, and each comment needs a line of its own"
     }
   }
 }
@@ -107,7 +111,7 @@ fn Draft.add_line(edit self, typed: Str) {
   key = label.trim().lower_ascii()
   value = rest.trim()
   if Category.from_name(key) is some(category) {
-    @elements.push(parse_element(category, value) else fail Mistake.invalid_element)
+    @elements.push(parse_element(category, value))
     return
   }
 
@@ -146,9 +150,20 @@ fn parse_setting(value: Str) -> Setting? {
 }
 
 // Without the =, a forgotten ID would turn "Old Tom" into Tom with the ID OLD.
-fn parse_element(category: Category, value: Str) -> Element? {
-  (id, some(name)) = value.cut('=') else return none
-  if spelling.plain(name).is_empty() { return none }
-  parsed = Element { id: try labels.parse(id), category, name: name.trim() }
-  if fits_on_a_line(parsed) { parsed } else { none }
+fn parse_element(category: Category, value: Str) -> Element {
+  (typed_id, some(name)) = value.cut('=') else fail Mistake.invalid_element
+  id = labels.parse(typed_id) else fail Mistake.invalid_element
+  parsed = Element { id, category, name: name.trim() }
+  visible_name = spelling.plain(name)
+  if visible_name.is_empty() or not fits_on_a_line(parsed) { fail Mistake.invalid_element }
+
+  // As part of the name, a second element would be lost, and a comment could hide a conflict.
+  if visible_name.has('=') { fail Mistake.second_element }
+  if visible_name.split(' ').any(begins_comment) { fail Mistake.comment_after_element }
+  parsed
+}
+
+// A # before a digit is a number sign, as in "Guard #2".
+fn begins_comment(word: Str) -> Bool {
+  word.strip_prefix("#") is some(rest) and not labels.starts_with_digit(rest)
 }

@@ -92,6 +92,18 @@ test "a refusal says what the line should look like" {
     == "a.txt:1: expected a one-word ID without , or # and a name, as in P4 = Brass key"
 }
 
+test "a second element or a comment is sent to a line of its own" {
+  expect refusal("Cast: 1 = Mara, 2 = Tom")
+    == "a.txt:1: a name can't have =, since each element needs a line of its own"
+  expect refusal("Cast: 1 = Mara # lead")
+    == "a.txt:1: this # begins a comment, and each comment needs a line of its own"
+}
+
+test "a comma doesn't split a name" {
+  expect parse("a.txt", header + "Cast: 1 = Mara, Tom").elements
+    == [Element { id: "1", category: :cast, name: "Mara, Tom" }]
+}
+
 test "a control character can't reach the board" {
   expect refusal(header + "Cast: 1 = \u{1b}[2J") == "a.txt:5: the line has a control character"
 }

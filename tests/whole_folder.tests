@@ -13,7 +13,7 @@ table Need | id: Str | category: Str | called: Str {
   guard    | "2"     | "cast"        | "Guard #1"
   guard_2  | "10"    | "cast"        | "Guard #2"
   horse    | "X1"    | "cast"        | "Horse"
-  key      | "1"     | "prop"        | "Key: brass, a = b"
+  key      | "1"     | "prop"        | "Key: brass, C#"
   toy      | "P9"    | "prop"        | "Horse"
   cart     | "P10"   | "prop"        | "Horse cart"
   carriage | "3"     | "vehicle"     | "Horse-cart"
