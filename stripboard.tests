@@ -279,3 +279,32 @@ test "a name may have a # before a digit or inside a word, and a comment may hav
     == ["7 Guard #2", "8 #1 Fan", "P1 Key: brass, #2", "P2 C# tuning fork"]
   expect rows.all(row => row.scenes == ["1"])
 }
+
+// A board whose lines are padded to five fields and end with CR, with an accent in Latin-1.
+fn spreadsheet_board() -> List<u8> {
+  lines = [
+    "stripboard 1\t\t\t\t",
+    "total eighths\t3\t\t\t",
+    "\t\t\t\t",
+    "[strips]\t\t\t\t",
+    "9\twhite\tINT\tDAY\t3",
+    "\t\t\t\t",
+    "[elements]\t\t\t\t",
+    "1\tcast\tRen",
+  ]
+
+  concat([lines.join("\r"), [0xe9], "e\t9\t\r"])
+}
+
+test "a board that has been through a spreadsheet isn't a sheet" {
+  put_sheet("1.txt", "1")
+  Fs.write_file("old.txt", spreadsheet_board())
+  made = write_board()
+  expect made.strips().size == 1 and made.total_eighths == 8
+}
+
+test "a file that only begins like a board is a bad sheet" {
+  put_sheet("1.txt", "1")
+  Fs.write_file("old.txt", "stripboard 10\n")
+  expect write_board() fails BadSheet { file: "old.txt", line: 1, .. }
+}
