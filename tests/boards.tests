@@ -1,0 +1,67 @@
+// Which files are boards, for files that are put together from parts that do and don't make one.
+
+import grants { fake_folder }
+import io
+import stripboard
+import system { FakeDisk }
+
+with Fs, Disk, FileInfo, FileControl = FakeDisk.new()
+
+const sheet = "Scene: 1\nEighths: 8\nSetting: INT\nTime: DAY\n"
+
+table Title    | text: Str                      | is_right: Bool {
+  plain        | "stripboard 1"                 | true
+  marked       | "\u{feff}stripboard 1"         | true
+  marked_twice | "\u{feff}\u{feff}stripboard 1" | false
+  indented     | " stripboard 1"                | false
+  second_line  | "\nstripboard 1"               | false
+  capital      | "Stripboard 1"                 | false
+  split        | "stripboard\t1"                | false
+  cut_short    | "stripboard"                   | false
+}
+
+const line_breaks: List<Text> = [
+  "\n",
+  "\r",
+  "\r\n",
+  "\u{b}",
+  "\u{c}",
+  "\u{85}",
+  "\u{2028}",
+  "\u{2029}",
+]
+
+// The last two are what's left of a line break that has lost a byte.
+const not_line_breaks: List<List<u8>> = [['0'], [','], [0], [0xc2, 0xa0], [0x85], [0xe2, 0x80]]
+
+// Expects the package to take the file for a board, or else to stop at it.
+fn expect_board(contents: [u8], is_board: Bool) {
+  Fs.write_file("1.txt", sheet)
+  Fs.write_file("old", contents)
+  is_passed_over = (stripboard.from_folder(fake_folder().readable).total_eighths == 8) catch e {
+    expect e is stripboard.BadSheet { file: "old", .. }
+      or e is io.Error { path: "old", reason: :not_utf8, .. }
+    false
+  }
+
+  expect is_passed_over == is_board
+}
+
+test "a file is a board just if its first line says so" {
+  title = each(Title.all)
+  start = title.text + each("", " ", "\t\t\t\t", " \t ")
+  expect_board(start, title.is_right)
+  for ending in line_breaks { expect_board("{start}{ending}{sheet}", title.is_right) }
+  for ending in not_line_breaks { expect_board(concat([start, ending, "\n"]), false) }
+}
+
+test "what follows a board's first line doesn't matter" (rest: List<u8>) {
+  expect_board(concat(["stripboard 1", each(line_breaks), rest]), true)
+}
+
+test "a board's first line may have any amount of padding" {
+  // These put the line's end on each side of any size that a buffer is likely to have.
+  start = "stripboard 1".pad_end((1 << each(10, 12, 13, 16, 17)) + each(-3..=16), '\t')
+  expect_board("{start}\u{2028}{sheet}", true)
+  expect_board("{start}\u{2026}\n", false)
+}
