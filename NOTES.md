@@ -31,5 +31,5 @@
 - A sheet's labels and values may be in any case. A setting may also be `INT.`, `EXT.`, `interior` or `exterior`.
 - Any of Unicode's line breaks ends a sheet's line: LF, CR, CR LF, a vertical tab, a form feed, U+0085, U+2028 or U+2029. A tab counts as a space.
 - An unknown line, any other control character outside a comment, or an empty file is refused and not skipped. So is a stray file such as Thumbs.db.
-- A file or a folder is hidden if its name begins with a dot. A file is a board if its first line is `stripboard 1`.
+- A file or a folder is hidden if its name begins with a dot.
 - A link to a sheet is followed only if it stays inside the folder.

@@ -10,10 +10,7 @@ import ./labels
 import ./scene { Scene }
 import ./sheet { Sheet }
 
-const first_line = "stripboard 1"
-
-// Returns true if the text is a board, and so can't be a sheet.
-pub fn is_board(text: Str) -> Bool { text.lines().first() == first_line }
+pub const first_line = "stripboard 1"
 
 // A line's fields.
 type Record = [[u8]]

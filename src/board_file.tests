@@ -33,11 +33,6 @@ test "a scene of no length has a strip" {
   expect render(board.build([sample("1", eighths: 0)])).lines().has("1\twhite\tINT\tDAY\t0")
 }
 
-test "a board can be told from a sheet" {
-  expect is_board(render(board.build([sample("1")])).replace("\n", each("\n", "\r\n")))
-  expect not is_board(each("", "Scene: 1\nstripboard 1"))
-}
-
 // Returns the fields of each line that has several, as a program that reads the file would.
 fn fields_in(text: Str) -> List<List<Str>> {
   lines = text.lines().filter(line => line.has('\t') and not line.starts_with("#"))

@@ -2,7 +2,7 @@
 
 import grants
 import io
-import ./board_file
+import ./recognize
 import ./sheet { Sheet }
 
 // The folder has no sheets, which most likely means that it's the wrong folder.
@@ -39,6 +39,7 @@ pub fn read_sheets(folder: grants.Readable) -> List<Sheet> {
   claim if fails {
     grants.Readable.walk failed _
       or grants.Readable.read_text failed _
+      or recognize.is_board failed _
       or sheet.parse failed _
       or any grants.Readable.walk(_) returned listed { covers([], listed) or is_outdated(listed) }
   }
@@ -53,8 +54,8 @@ pub fn read_sheets(folder: grants.Readable) -> List<Sheet> {
 
     if is_passed_over(entry) { continue }
     known.add(entry.name)
-    text = folder.read_text(entry.name)
-    if not board_file.is_board(text) { sheets.push(sheet.parse(entry.name, text)) }
+    if recognize.is_board(folder, entry.name) { continue }
+    sheets.push(sheet.parse(entry.name, folder.read_text(entry.name)))
   }
 
   // A listing can miss a sheet that's moved while it's being made, which a second one then shows.
@@ -64,7 +65,7 @@ pub fn read_sheets(folder: grants.Readable) -> List<Sheet> {
     invariant covers(sheets, later_entries[..at])
 
     if is_passed_over(entry) or known.has(entry.name) { continue }
-    if not board_file.is_board(folder.read_text(entry.name)) {
+    if not recognize.is_board(folder, entry.name) {
       fail io.Error { path: entry.name, reason: :changed }
     }
   }
@@ -117,9 +118,7 @@ spec fn repeats_no_file(sheets: [Sheet], entries: [io.Entry]) -> Bool {
 }
 
 spec fn was_read_as_board(path: Text) -> Bool {
-  any grants.Readable.read_text(_, name) returned text {
-    name == path and text.lines().first() == "stripboard 1"
-  }
+  any recognize.is_board(_, name) returned answer { name == path and answer }
 }
 
 spec fn was_read_as(path: Text, found: Sheet) -> Bool {

@@ -91,6 +91,10 @@ const other_line_breaks: List<Text> = [
   "\u{2029}",
 ]
 
+pub fn starts_with_line_break(bytes: [u8]) -> Bool {
+  bytes.starts_with("\n") or other_line_breaks.any(line_break => bytes.starts_with(line_break))
+}
+
 // If a line break were taken for a space, a comment or a name would swallow the line after it.
 fn with_plain_line_breaks(text: Str) -> Text {
   var plain = copy text

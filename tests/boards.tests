@@ -47,6 +47,13 @@ fn expect_board(contents: [u8], is_board: Bool) {
   expect is_passed_over == is_board
 }
 
+test "a board can be told from a sheet" {
+  Fs.write_file("1.txt", sheet)
+  _ = stripboard.write(fake_folder().readable, fake_folder(), "old")
+  expect_board(fake_folder().readable.read_text("old").replace("\n", each("\n", "\r\n")), true)
+  expect_board(each("", "Scene: 1\nstripboard 1"), false)
+}
+
 test "a file is a board just if its first line says so" {
   title = each(Title.all)
   start = title.text + each("", " ", "\t\t\t\t", " \t ")
