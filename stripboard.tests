@@ -308,3 +308,23 @@ test "a file that only begins like a board is a bad sheet" {
   Fs.write_file("old.txt", "stripboard 10\n")
   expect write_board() fails BadSheet { file: "old.txt", line: 1, .. }
 }
+
+// Writes a sheet that a comment pads to this many bytes.
+fn put_padded_sheet(size: Size) {
+  Fs.write_file("1.txt", "Scene: 1\nEighths: 8\nSetting: INT\nTime: DAY\n# ".pad_end(size, 'x'))
+}
+
+test "a sheet may have 1,048,576 bytes and no more" {
+  put_padded_sheet(1_048_576)
+  expect scene_numbers() == ["1"]
+
+  put_padded_sheet(1_048_577)
+  expect scene_numbers() fails BadSheet { file: "1.txt", line: none, .. }
+}
+
+test "a board or a hidden file may be larger than a sheet" {
+  put_sheet("1.txt", "1")
+  Fs.write_file("old.txt", "stripboard 1".pad_end(2_000_000, each('\n', '\t')))
+  Fs.write_file(".scout.mov", List.filled(2_000_000, u8(0)))
+  expect scene_numbers() == ["1"]
+}
