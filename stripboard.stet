@@ -37,7 +37,15 @@ pub type Field = sheet.Field
 // Returns the board that the sheets in this folder make, and writes nothing.
 pub fn from_folder(sheets: grants.Readable) -> Board
     fails Conflict | BadSheet | NoSheets | TooLong | io.Error uses files.read {
-  claim never uses files except [files.read]
+  // No read takes in more of a file than a sheet may have.
+  claim never uses files except [
+    grants.Readable.walk,
+    grants.Readable.read_text,
+    grants.Readable.read_bytes_at,
+  ]
+  claim before grants.Readable.read_text(_, _, max_bytes) { max_bytes <= 1_048_576 }
+  claim before grants.Readable.read_bytes_at(_, _, _, size) { size <= 1_048_576 }
+
   claim if succeeds {
     any folder.read_sheets(source) returned found {
       identical(source, sheets) and board.build(found) returned result
