@@ -322,6 +322,18 @@ test "a sheet may have 1,048,576 bytes and no more" {
   expect scene_numbers() fails BadSheet { file: "1.txt", line: none, .. }
 }
 
+test "a file that's too large is told the limit, even if it isn't text" {
+  Fs.write_file("scout.mov", List.filled(2_000_000, u8(0xff)))
+  expect ("{scene_numbers()}" catch BadSheet(problem) { "{problem}" })
+    == "scout.mov: a sheet may have at most 1,048,576 bytes"
+}
+
+test "a caller's own limit on a file's size isn't blamed on the sheet" {
+  put_sheet("1.txt", "1")
+  limited = fake_folder().with_max_file_size(10)
+  expect from_folder(limited.readable) fails io.Error { path: "1.txt", reason: :too_large, .. }
+}
+
 test "a board or a hidden file may be larger than a sheet" {
   put_sheet("1.txt", "1")
   Fs.write_file("old.txt", "stripboard 1".pad_end(2_000_000, each('\n', '\t')))

@@ -3,7 +3,7 @@
 import grants
 import io
 import ./recognize
-import ./sheet { Sheet }
+import ./sheet { BadSheet, Sheet }
 
 // The folder has no sheets, which most likely means that it's the wrong folder.
 pub data NoSheets {}
@@ -55,7 +55,11 @@ pub fn read_sheets(folder: grants.Readable) -> List<Sheet> {
     if is_passed_over(entry) { continue }
     known.add(entry.name)
     if recognize.is_board(folder, entry.name) { continue }
-    sheets.push(sheet.parse(entry.name, folder.read_text(entry.name)))
+    text = folder.read_text(entry.name, sheet.max_bytes) catch io.Error { reason: :too_large, .. } {
+      fail BadSheet { file: entry.name, line: none, mistake: :too_large }
+    }
+
+    sheets.push(sheet.parse(entry.name, text))
   }
 
   // A listing can miss a sheet that's moved while it's being made, which a second one then shows.

@@ -6,6 +6,9 @@ import ./labels
 import ./scene { Eighths, Scene, Setting, Time }
 import ./spelling
 
+// The most that a sheet's file may hold.
+pub const max_bytes = 1_048_576
+
 // `file` is the sheet's path inside the folder.
 pub type Sheet {
   pub readonly file: Text,
@@ -27,8 +30,9 @@ pub type Mistake =
   | invalid_element
   | second_element
   | comment_after_element
+  | too_large
 
-// `line` counts from 1, and is none if the mistake is a missing field.
+// `line` counts from 1, and is none if the mistake is a missing field or the file's size.
 pub data BadSheet { file: Text, line: Int?, mistake: Mistake }
 
 table hint(field: Field) -> Str {
@@ -49,6 +53,7 @@ pub Mistake is Shown {
       :invalid_element => "expected a one-word ID without , or # and a name, as in P4 = Brass key"
       :second_element => "a name can't have =, since each element needs a line of its own"
       :comment_after_element => "this # begins a comment, and each comment needs a line of its own"
+      :too_large => "a sheet may have at most {max_bytes.with_commas()} bytes"
     }
   }
 }
