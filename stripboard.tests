@@ -340,3 +340,40 @@ test "a board or a hidden file may be larger than a sheet" {
   Fs.write_file(".scout.mov", List.filled(2_000_000, u8(0)))
   expect scene_numbers() == ["1"]
 }
+
+// Returns the message that replacing a file fails with.
+fn refusal_to_replace(name: Str) -> Text {
+  // The sheets are in one folder and the output in another, unless the name is the sheet's.
+  sheets = fake_folder().restrict_to(["1.txt"])
+  _ = write(sheets.readable, fake_folder(), name, :replace) catch e { return "{e}" }
+  "replaced"
+}
+
+test "replacing destroys neither a sheet nor someone's notes" {
+  put_sheet("1.txt", "1")
+  Fs.write_file("notes.txt", "Call the caterer")
+  before = copy Fs.files
+  name = each("1.txt", "notes.txt")
+  expect refusal_to_replace(name) == "{name} isn't a board, so it wasn't replaced"
+  expect Fs.files == before
+}
+
+test "a bad sheet is reported before a file that's in the way" {
+  put_sheet("1.txt", "1", "Porp: P1 = Key")
+  Fs.write_file("notes.txt", "Call the caterer")
+  expect refusal_to_replace(each("1.txt", "notes.txt")).starts_with("1.txt:5: expected Scene:")
+}
+
+test "a board from a spreadsheet, or an empty file, is replaced only on request" {
+  put_sheet("1.txt", "1")
+  contents = each(spreadsheet_board(), [])
+  Fs.write_file("board", contents)
+
+  // Among the sheets, an empty file would be a bad one.
+  sheets = fake_folder().restrict_to(["1.txt"])
+  expect write(sheets.readable, fake_folder(), "board") fails io.Error { reason: :exists, .. }
+  expect Fs.files["board"] == contents
+
+  made = write(sheets.readable, fake_folder(), "board", :replace)
+  expect saved_board() == board_file.render(made)
+}
