@@ -11,6 +11,7 @@ import ./src/board_file
 import ./src/conflicts
 import ./src/element
 import ./src/folder
+import ./src/recognize
 import ./src/scene
 import ./src/sheet
 
@@ -86,6 +87,7 @@ pub fn write(
 
   claim before grants.Writable.save(target, saved_name, data) {
     if_exists is :replace
+      and was_found_replaceable(output.readable, name)
       and identical(target, output)
       and saved_name == name
       and any from_folder(_) returned made { data == board_file.render(made).bytes }
@@ -115,4 +117,11 @@ pub fn write(
   }
 
   made
+}
+
+// True if the latest look was at this file, and found a board or nothing in it.
+spec fn was_found_replaceable(place: grants.Readable, file: Str) -> Bool {
+  (last recognize.is_board(source, name) returned true and identical(source, place) and name == file)
+    or (last grants.Readable.read_bytes_at(source, name, at, size) returned start
+      and identical(source, place) and name == file and at == 0 and size > 0 and start.is_empty())
 }

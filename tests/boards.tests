@@ -34,7 +34,8 @@ const line_breaks: List<Text> = [
 // The last two are what's left of a line break that has lost a byte.
 const not_line_breaks: List<List<u8>> = [['0'], [','], [0], [0xc2, 0xa0], [0x85], [0xe2, 0x80]]
 
-// Expects the package to take the file for a board, or else to stop at it.
+// Expects a board to be passed over and replaced, and any other file to be refused and kept. An
+// empty file may be replaced too.
 fn expect_board(contents: [u8], is_board: Bool) {
   Fs.write_file("1.txt", sheet)
   Fs.write_file("old", contents)
@@ -45,6 +46,15 @@ fn expect_board(contents: [u8], is_board: Bool) {
   }
 
   expect is_passed_over == is_board
+
+  sheets = fake_folder().restrict_to(["1.txt"])
+  is_replaced = (stripboard.write(sheets.readable, fake_folder(), "old", :replace).total_eighths
+      == 8) catch _ {
+    false
+  }
+
+  expect is_replaced == (is_board or contents.is_empty())
+  expect is_replaced or Fs.files["old"] == contents
 }
 
 test "a board can be told from a sheet" {
