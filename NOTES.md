@@ -3,7 +3,6 @@
 ## Open questions
 - **How alike do two spellings have to be?** These count as different, so a conflict between them goes unnoticed: Turkish `Işık` and `IŞIK`, a full-width `１` and `1`, a Cyrillic `а` and a Latin one, and the IDs or scenes `101-01` and `101-1`. They could be merged, but the first would also merge `Sıla` with `Sila`, and the last `1.05` with `1.5`.
 - **Do cast, props and vehicles share one set of IDs?** The spec says that one ID may not go to different elements, so they do: cast member `1` and vehicle `1` conflict. Some productions number each category from 1, and would have to write `1` and `V1`.
-- **What should happen to a board that's already there?** The spec doesn't say, and the director may have reordered it. So it's kept and the call fails, unless the caller asks to replace it. A replaced board starts again in script order. `:replace` overwrites whatever file has the name, even a sheet. It could refuse a file that isn't a board, but would then have to read the output folder.
 - **What about INT/EXT, DAWN or DUSK?** The spec has four combinations, so such a sheet is refused, and its author has to choose.
 - **What does a sheet look like?** The spec gives no format, so README.md defines a plain-text one.
 
@@ -13,7 +12,7 @@
 3. The board's total length in eighths is the sum of the sheets' lengths.
 4. Every element in the table links to at least one scene that's on the board.
 5. If two sheets give one ID to different elements, or one element two IDs, nothing is written and both sheets are named.
-6. The director's order is never overwritten, unless the caller asks for that.
+6. No call overwrites a file, unless it was asked to replace and found a board or an empty file there. So the director's order is kept unless the caller asks to replace it.
 7. Every file in the folder is read as a sheet, unless it's hidden or a board.
 8. The saved file says just what the board does, and that's the board which the caller gets.
 9. Each element on a sheet has one row in the table, which lists each of its scenes once.
@@ -22,6 +21,7 @@
 ## Other rules
 - Scene numbers and IDs are written in capitals, and without zeros at the start of their first number, so `012a` is scene `12A` and `p01` is ID `P1`.
 - Script order is by number, with A12 before 12, and 12A after it. Each number in it counts by its value, so 101-01 is before 101-2. A scene number without digits comes first.
+- A replaced board starts again in script order.
 - The table lists the cast, then the props, then the vehicles, each by ID, with 2 before 10.
 - An element's name is spelled as it is in its first scene. An accent makes a different name.
 - Invisible characters, such as a soft hyphen, a zero-width space or a direction mark, are dropped from a scene number or an ID. A name keeps them, but they don't make it a different name, and it can't consist of them alone. They don't count in deciding whether a `#` begins a word or has a digit after it.

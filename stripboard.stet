@@ -25,7 +25,7 @@ pub type Setting = scene.Setting
 pub type Time = scene.Time
 pub type Color = scene.Color
 
-// Besides io.Error, a call can fail with one of these four.
+// Besides io.Error, reading the sheets can fail with one of these four.
 pub type Conflict = conflicts.Conflict
 pub type BadSheet = sheet.BadSheet
 pub type NoSheets = folder.NoSheets
@@ -65,19 +65,31 @@ pub fn from_folder(sheets: grants.Readable) -> Board
 // What to do if something already has the board's name. It may hold the director's order.
 pub type IfExists = refuse | replace
 
+// `write` was asked to replace a file that is neither a board nor empty, and left it as it was.
+pub data NotABoard { file: Text }
+
+pub NotABoard is Shown {
+  fn text(self) -> Text { "{@file} isn't a board, so it wasn't replaced" }
+}
+
 // Saves the board that the sheets make as the file `name` in `output`, and returns it.
 //
 // The file appears whole or not at all. If it's already there, this fails with an io.Error whose
 // reason is `:exists`, unless `if_exists` is `:replace`. The reason is `:busy` if another caller is
-// still saving it.
+// still saving it. Only a board or an empty file is replaced, and any other fails with NotABoard.
 pub fn write(
   sheets: grants.Readable,
   output: grants.Writable,
   name: Str,
   if_exists: IfExists = :refuse,
-) -> Board fails Conflict | BadSheet | NoSheets | TooLong | io.Error uses files {
+) -> Board fails Conflict | BadSheet | NoSheets | TooLong | NotABoard | io.Error uses files {
   // Nothing is saved until the whole folder has made a board, and then only that board.
-  claim never uses files except [files.read, grants.Writable.save_new, grants.Writable.save]
+  claim never uses files except [
+    from_folder,
+    grants.Readable.read_bytes_at,
+    grants.Writable.save_new,
+    grants.Writable.save,
+  ]
   claim before from_folder(source) { identical(source, sheets) }
   claim before grants.Writable.save_new(target, saved_name, data) {
     identical(target, output)
@@ -93,6 +105,14 @@ pub fn write(
       and any from_folder(_) returned made { data == board_file.render(made).bytes }
   }
 
+  // Besides the sheets, it only reads the file that it was asked to replace, and a piece at a time.
+  claim before grants.Readable.read_bytes_at(source, looked_at, _, size) {
+    size <= 1_048_576
+      and if from_folder returned _ {
+        if_exists is :replace and identical(source, output.readable) and looked_at == name
+      }
+  }
+
   // It saves once, and the board that it returns is the one that it saved.
   claim grants.Writable.save_new.calls.size + grants.Writable.save.calls.size <= 1
   claim if succeeds {
@@ -102,9 +122,13 @@ pub fn write(
         or grants.Writable.save(data: text) returned _)
   }
 
-  // It refuses nothing by itself, and passes a conflict on as it was found.
+  // It only refuses to replace what isn't a board, and passes a conflict on as it was found.
   claim fails
-    == (from_folder failed _ or grants.Writable.save_new failed _ or grants.Writable.save failed _)
+    == (from_folder failed _
+      or recognize.occupant failed _
+      or recognize.occupant returned :other_file
+      or grants.Writable.save_new failed _
+      or grants.Writable.save failed _)
   claim every from_folder(_) failed problem {
     if problem is Conflict(conflict) { fails Conflict(conflict) }
   }
@@ -113,7 +137,12 @@ pub fn write(
   text = board_file.render(made)
   match if_exists {
     :refuse => output.save_new(name, text)
-    :replace => output.save(name, text)
+    :replace => match recognize.occupant(output.readable, name) {
+      // A plain save would overwrite a file that has taken the name since the look.
+      :nothing => output.save_new(name, text)
+      :empty_file | :board => output.save(name, text)
+      :other_file => fail NotABoard { file: name }
+    }
   }
 
   made
@@ -121,7 +150,13 @@ pub fn write(
 
 // True if the latest look was at this file, and found a board or nothing in it.
 spec fn was_found_replaceable(place: grants.Readable, file: Str) -> Bool {
-  (last recognize.is_board(source, name) returned true and identical(source, place) and name == file)
+  (last recognize.is_board(source, name) returned true
+      and identical(source, place)
+      and name == file)
     or (last grants.Readable.read_bytes_at(source, name, at, size) returned start
-      and identical(source, place) and name == file and at == 0 and size > 0 and start.is_empty())
+      and identical(source, place)
+      and name == file
+      and at == 0
+      and size > 0
+      and start.is_empty())
 }

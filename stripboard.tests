@@ -1,3 +1,4 @@
+import file_details
 import grants { fake_folder }
 import io
 import system { FakeDisk }
@@ -376,4 +377,57 @@ test "a board from a spreadsheet, or an empty file, is replaced only on request"
 
   made = write(sheets.readable, fake_folder(), "board", :replace)
   expect saved_board() == board_file.render(made)
+}
+
+test "a file that can't be read isn't replaced" {
+  put_sheet("1.txt", "1")
+  Fs.write_file(".board", "stripboard 1\nreordered")
+  file_details.chmod(".board", 0o200)
+  expect write(fake_folder().readable, fake_folder(), ".board", :replace) fails io.Error {
+    path: ".board",
+    reason: :denied,
+    ..,
+  }
+
+  expect Fs.files[".board"] == "stripboard 1\nreordered".bytes
+}
+
+test "whatever fails, a file that isn't a board is kept" {
+  put_sheet("1.txt", "1")
+  before = copy Fs.files
+  expect simulate(() => refusal_to_replace("1.txt")) != "replaced"
+  expect Fs.files == before
+}
+
+test "a file that takes a free name during a call isn't overwritten" {
+  put_sheet("1.txt", "1")
+  Fs.write_file(".draft", "Call the caterer")
+  (_, is_moved) = simulate(
+    only: [],
+    () => tasks.all(
+      () => refusal_to_replace("notes.txt"),
+      () => {
+        {
+          io.rename_new(".draft", "notes.txt")
+          true
+        } catch io.Error { reason: :exists, .. } {
+          false
+        }
+      },
+    ),
+  )
+
+  expect Fs.files[if is_moved { "notes.txt" } else { ".draft" }] == "Call the caterer".bytes
+}
+
+test "several callers can replace one board at once" {
+  for number in 1..=3 { put_sheet("{number}.txt", "{number}") }
+
+  Fs.write_file("board", "stripboard 1\n")
+  made = simulate(only: [], () => tasks.map([1, 2, 3], number => {
+    own = fake_folder().restrict_to(["{number}.txt"])
+    write(own.readable, fake_folder(), "board", :replace)
+  }))
+
+  expect made.any(board => saved_board() == board_file.render(board))
 }

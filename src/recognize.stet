@@ -1,6 +1,7 @@
 // Tells a board from any other file, which may be of any size and needn't be text.
 
 import grants
+import io
 import ./board_file
 import ./sheet
 
@@ -26,4 +27,15 @@ pub fn is_board(folder: grants.Readable, name: Str) -> Bool {
 
     at += blanks
   }
+}
+
+// What has a name in a folder.
+pub type Occupant = nothing | empty_file | board | other_file
+
+pub fn occupant(folder: grants.Readable, name: Str) -> Occupant {
+  start = folder.read_bytes_at(name, 0, 1) catch io.Error { reason: :missing, .. } {
+    return :nothing
+  }
+
+  if start.is_empty() { :empty_file } else if is_board(folder, name) { :board } else { :other_file }
 }

@@ -17,6 +17,20 @@ fn check_among_sheets() {
   panic("the video was passed over")
 }
 
+fn check_in_the_way() {
+  sheets = grants.readable("demo/sheets")
+  _ = stripboard.write(
+    sheets,
+    grants.writable(scratch),
+    "scout.mov",
+    :replace,
+  ) catch stripboard.NotABoard(_) {
+    return
+  }
+
+  panic("the video was replaced")
+}
+
 fn check_memory() {
   :ok(_, _, peak) = Process.resource_usage() else panic("the peak memory isn't known")
   if peak >= 50_000_000 { panic("the program took {peak} bytes of memory") }
@@ -28,6 +42,7 @@ fn main() {
   io.save("{scratch}/1.txt", "Scene: 1\nEighths: 8\nSetting: INT\nTime: DAY\n")
   io.open_to_write("{scratch}/scout.mov").resize(500_000_000)
   check_among_sheets()
+  check_in_the_way()
   check_memory()
   io.remove_tree(scratch)
 }

@@ -49,7 +49,7 @@ fn expect_board(contents: [u8], is_board: Bool) {
 
   sheets = fake_folder().restrict_to(["1.txt"])
   is_replaced = (stripboard.write(sheets.readable, fake_folder(), "old", :replace).total_eighths
-      == 8) catch _ {
+      == 8) catch stripboard.NotABoard { file: "old" } {
     false
   }
 
