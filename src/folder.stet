@@ -22,6 +22,10 @@ pub fn read_sheets(folder: grants.Readable) -> List<Sheet> {
     identical(source, folder) and not has_hidden_part(name)
   }
 
+  claim before recognize.is_board(source, name) {
+    identical(source, folder) and not has_hidden_part(name)
+  }
+
   // No file that either listing gives is passed over, and no sheet comes from anywhere else.
   claim if succeeds { result.size > 0 and list_entries.calls.size == 2 }
   claim if succeeds {

@@ -76,6 +76,8 @@ type Draft {
   claim @elements.all(fits_on_a_line)
 
 pub fn parse(file: Str, text: Str) -> Sheet {
+  claim if succeeds { result.file == file }
+
   var draft = Draft {}
   for index, line in with_plain_line_breaks(text).lines() {
     draft.add_line(line) catch mistake { fail BadSheet { file, line: index + 1, mistake } }
