@@ -1,27 +1,26 @@
 # Notes
 
-## Open questions
-- **How alike do two spellings have to be?** These count as different, so a conflict between them goes unnoticed: Turkish `Işık` and `IŞIK`, a full-width `１` and `1`, a Cyrillic `а` and a Latin one, and the IDs or scenes `101-01` and `101-1`. They could be merged, but the first would also merge `Sıla` with `Sila`, and the last `1.05` with `1.5`.
-- **Do cast, props and vehicles share one set of IDs?** The spec says that one ID may not go to different elements, so they do: cast member `1` and vehicle `1` conflict. Some productions number each category from 1, and would have to write `1` and `V1`.
-- **What about INT/EXT, DAWN or DUSK?** The spec has four combinations, so such a sheet is refused, and its author has to choose.
-- **What does a sheet look like?** The spec gives no format, so README.md defines a plain-text one.
-
 ## Rules that must always hold
 1. A strip's color depends only on interior or exterior and day or night, and each of the four combinations has its own color.
 2. Every scene on a valid sheet is on exactly one strip.
 3. The board's total length in eighths is the sum of the sheets' lengths.
 4. Every element in the table links to at least one scene that's on the board.
 5. If two sheets give one ID to different elements, or one element two IDs, nothing is written and both sheets are named.
-6. No call overwrites a file, unless it was asked to replace and found a board or an empty file there. So the director's order is kept unless the caller asks to replace it.
-7. Every file in the folder is read as a sheet, unless it's hidden or a board.
+6. No call overwrites a file, unless it was asked to replace and found a board or an empty file there.
+7. Every file in the folder is hidden, is a board, is read as a sheet, or fails the call.
 8. The saved file says just what the board does, and that's the board which the caller gets.
 9. Each element on a sheet has one row in the table, which lists each of its scenes once.
 10. A line that gives two elements, each with its `=`, never makes a board.
 
 ## Other rules
+- Cast, props and vehicles share one set of IDs, so cast member `1` and vehicle `1` conflict.
+- INT/EXT, DAWN and DUSK are refused.
+- A sheet's format is the plain-text one in README.md.
+- Turkish `Işık` and `IŞIK`, look-alike letters and digits, and `101-01` and `101-1` are different.
+- A sheet that's moved during both listings may be missed.
 - Scene numbers and IDs are written in capitals, and without zeros at the start of their first number, so `012a` is scene `12A` and `p01` is ID `P1`.
 - Script order is by number, with A12 before 12, and 12A after it. Each number in it counts by its value, so 101-01 is before 101-2. A scene number without digits comes first.
-- A replaced board starts again in script order.
+- A board that's already there is kept, unless the caller asks to replace it. A replaced board starts again in script order.
 - The table lists the cast, then the props, then the vehicles, each by ID, with 2 before 10.
 - An element's name is spelled as it is in its first scene. An accent makes a different name.
 - Invisible characters, such as a soft hyphen, a zero-width space or a direction mark, are dropped from a scene number or an ID. A name keeps them, but they don't make it a different name, and it can't consist of them alone. They don't count in deciding whether a `#` begins a word or has a digit after it.

@@ -110,3 +110,9 @@ test "names, IDs and scenes that differ by a letter, a digit or a sign are diffe
     }
   }
 }
+
+test "Turkish capitals, look-alikes and a later number's zeros are different" {
+  (a, b) = each(("I\u{15f}\u{131}k", "I\u{15e}IK"), ("a", "\u{430}"), ("1", "\u{ff11}"))
+  expect outcome_of_props("1 = {a}", "2 = {b}") == "2 rows"
+  expect outcome("Scene: 101-01\nProp: 101-01 = Key", "Scene: 101-1\nProp: 101-1 = Map") == "2 rows"
+}
