@@ -6,11 +6,13 @@
 3. The board's total length in eighths is the sum of the sheets' lengths.
 4. Every element in the table links to at least one scene that's on the board.
 5. If two sheets give one ID to different elements, or one element two IDs, nothing is written and both sheets are named.
-6. No call overwrites a file, unless it was asked to replace and found a board or an empty file there.
+6. No call overwrites a file, unless it was asked to replace or update, and found a board or an empty file there.
 7. Every file in the folder is hidden, is a board, is read as a sheet, or fails the call.
 8. The saved file says just what the board does, and that's the board which the caller gets.
 9. Each element on a sheet has one row in the table, which lists each of its scenes once.
 10. A line that gives two elements, each with its `=`, never makes a board.
+11. An update keeps the director's strips, day breaks and comments in their order, and loses none except strips whose sheets are gone.
+12. The days' eighths and the unscheduled strips' eighths add up to the board's total.
 
 ## Other rules
 - Cast, props and vehicles share one set of IDs, so cast member `1` and vehicle `1` conflict.
@@ -20,7 +22,13 @@
 - A sheet that's moved during both listings may be missed.
 - Scene numbers and IDs are written in capitals, and without zeros at the start of their first number, so `012a` is scene `12A` and `p01` is ID `P1`.
 - Script order is by number, with A12 before 12, and 12A after it. Each number in it counts by its value, so 101-01 is before 101-2. A scene number without digits comes first.
-- A board that's already there is kept, unless the caller asks to replace it. A replaced board starts again in script order.
+- A board that's already there is kept, unless the caller asks to replace or update it. A replaced board starts again in script order, with no days.
+- An update reports a missing heading before any bad line, and `[strips]` if both are missing. It starts at the first `[strips]`, so a second one among the strips is a bad line.
+- A strip's scene number is refused if a sheet's would be, so one with a control character fails the update and isn't dropped. Its other four fields may hold any text.
+- Two strips for one scene fail an update even if that scene has no sheet.
+- The lists that an update returns spell scene numbers as the board does, so a dropped `04a` is `4A`.
+- The package's own two comment lines are passed over wherever they are among the strips. One that has been reworded is the director's comment.
+- A day break's digits are 0 to 9, and are never read, so the days are numbered afresh.
 - The table lists the cast, then the props, then the vehicles, each by ID, with 2 before 10.
 - An element's name is spelled as it is in its first scene. An accent makes a different name.
 - Invisible characters, such as a soft hyphen, a zero-width space or a direction mark, are dropped from a scene number or an ID. A name keeps them, but they don't make it a different name, and it can't consist of them alone. They don't count in deciding whether a `#` begins a word or has a digit after it.
