@@ -13,9 +13,11 @@ import ./src/element
 import ./src/folder
 import ./src/recognize
 import ./src/scene
+import ./src/schedule
 import ./src/sheet
 
 pub type Board = board.Board
+pub type Day = schedule.Day
 pub type ElementRow = board.ElementRow
 pub type Element = element.Element
 pub type Category = element.Category

@@ -5,16 +5,22 @@ import ./conflicts { Conflict }
 import ./element { Element, fits_on_a_line }
 import ./labels
 import ./scene { Eighths, Scene }
+import ./schedule { Day, Line }
 import ./sheet { Sheet }
 
-// Each scene is one strip.
+// Each scene is one strip. `scenes` stays in script order, which the table follows, however the
+// director arranges `lines`.
 pub type Board {
   scenes: IdMap<Scene> = IdMap.new(),
   elements: NamedIdMap<Text, Element> = NamedIdMap.new(),
   uses: ManyToMany<Element, Scene, ()> = ManyToMany.new(),
+  lines: List<Line> = [],
+  shooting_order: List<Scene> = [],
   pub readonly total_eighths: Eighths = 0,
 }
   claim @total_eighths == @scenes.values.sum(scene => scene.eighths)
+  claim @shooting_order == schedule.strips_in(@lines)
+  claim is_permutation(@shooting_order, @scenes.values)
   // No scene is on two strips.
   claim @scenes.values.all_distinct(scene => scene.number)
   // Nothing on the board could break a line of its file.
@@ -59,8 +65,25 @@ pub TooLong is Shown {
 
 pub spec fn length_of(sheets: [Sheet]) -> Int { sheets.sum(sheet => sheet.scene.eighths) }
 
-// Returns the scenes, one for each strip, in script order.
-pub fn Board.strips(self) -> [Scene] { @scenes.values }
+// Returns the scenes, one for each strip, in the file's order. On a new board, that's script order.
+pub fn Board.strips(self) -> [Scene] { @shooting_order }
+
+// Returns the shooting days, one for each day break. A new board has none.
+pub fn Board.days(self) -> List<Day> { schedule.split_into_days(@lines).0 }
+
+// Returns the scenes after the last day break, which is all of them if there's none.
+pub fn Board.unscheduled(self) -> List<Scene> { schedule.split_into_days(@lines).1 }
+
+// Returns the strips, day breaks and comments, in the file's order.
+internal fn Board.arrangement(self) -> [Line] { @lines }
+
+// Puts the strips in another order, with any day breaks and comments among them.
+internal fn Board.arrange(edit self, take lines: List<Line>) {
+  proved require is_permutation(schedule.strips_in(lines), @strips())
+
+  @shooting_order = schedule.strips_in(lines)
+  @lines = lines
+}
 
 // Returns a row for each element: the cast, the props and then the vehicles, each in order of ID.
 pub fn Board.element_table(self) -> List<ElementRow> {
@@ -252,6 +275,8 @@ fn Board.add_sheet(edit self, sheet: Sheet) {
   }
 
   @total_eighths = @total_eighths.checked_add(sheet.scene.eighths) else fail TooLong {}
+  @lines.push(:strip(sheet.scene))
+  @shooting_order.push(sheet.scene)
   scene = @scenes.add(sheet.scene)
   for at, element in sheet.elements {
     invariant every id: Text {

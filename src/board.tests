@@ -103,3 +103,27 @@ test "strips and rows are in order of their numbers' values" (drawn: List<List<P
   expect build(sheets.reversed()).strips() == board.strips()
   expect table_of(sheets.reversed()) == table_of(sheets)
 }
+
+test "a new board has no days" {
+  board = build([sample("2"), sample("1")])
+  expect board.days().is_empty() and board.unscheduled() == board.strips()
+}
+
+test "arranging a board makes its days, and leaves its table in script order" {
+  sheets = [sample("1", "Cast: 1 = Mara", 11), sample("2", "Cast: 1 = MARA", 3), sample("3")]
+  [one, two, three] = sheets.map(sheet => sheet.scene) else panic("there are three sheets")
+  var board = build(sheets)
+  board.arrange([
+    :day_break,
+    :strip(two),
+    :comment("# Pier"),
+    :strip(one),
+    :day_break,
+    :strip(three),
+  ])
+
+  expect board.strips() == [two, one, three]
+  expect board.days() == [Day { scenes: [], eighths: 0 }, Day { scenes: [two, one], eighths: 14 }]
+  expect board.unscheduled() == [three]
+  expect board.element_table() == build(sheets).element_table()
+}

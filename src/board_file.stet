@@ -11,6 +11,7 @@ import ./scene { Scene }
 import ./sheet { Sheet }
 
 pub const first_line = "stripboard 1"
+pub const end_of_day = "end of day"
 
 // A line's fields.
 type Record = [[u8]]
@@ -58,13 +59,7 @@ pub fn render(board: Board) -> Text {
   add_line(edit text, ["[strips]"])
   add_line(edit text, ["# Move these lines into shooting order."])
   add_line(edit text, ["# scene", "color", "setting", "time", "eighths"])
-  spec above_strips = records(text)
-  for at, scene in board.strips() {
-    invariant is_whole_lines(text)
-    invariant records(text) == above_strips + board.strips()[..at].map(strip_record)
-
-    add_strip(edit text, scene)
-  }
+  add_arrangement(edit text, board)
 
   add_line(edit text, [""])
   add_line(edit text, ["[elements]"])
@@ -114,6 +109,21 @@ pub proof fn file_has_each_row_once(made: Board) {
   }
 
   entries_read_back(made.total_eighths, made.strips(), made.element_table())
+}
+
+fn add_arrangement(edit text: Text, board: Board) {
+  days = board.days()
+  var days_ended = 0
+  for line in board.arrangement() {
+    match line {
+      :strip(scene) => add_strip(edit text, scene)
+      :day_break => {
+        add_line(edit text, [end_of_day, "{days_ended + 1}", "{days[days_ended].eighths}"])
+        days_ended += 1
+      }
+      :comment(comment) => add_line(edit text, comment.split('\t').list())
+    }
+  }
 }
 
 fn add_strip(edit text: Text, scene: Scene) {

@@ -57,3 +57,24 @@ test "a name keeps the invisible characters that it's drawn with" {
   name = "\u{639}\u{644}\u{6cc}\u{200c}\u{631}\u{636}\u{627}"
   expect render(board.build([sample("1", "Cast: 1 = {name}")])).lines().has("1\tcast\t{name}\t1")
 }
+
+test "a day break has its day's number and eighths, and a comment keeps its text" {
+  (one, two) = (sample("1", eighths: 11), sample("2", eighths: 3))
+  var made = board.build([one, two])
+  made.arrange([
+    :strip(two.scene),
+    :comment("#  Pier\t\t4"),
+    :strip(one.scene),
+    :day_break,
+    :day_break,
+  ])
+
+  expect render(made).lines()[6..12] == [
+    "2\twhite\tINT\tDAY\t3",
+    "#  Pier\t\t4",
+    "1\twhite\tINT\tDAY\t11",
+    "end of day\t1\t14",
+    "end of day\t2\t0",
+    "",
+  ]
+}
