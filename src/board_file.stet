@@ -11,6 +11,10 @@ import ./scene { Scene }
 import ./sheet { Sheet }
 
 pub const first_line = "stripboard 1"
+pub const strips_heading = "[strips]"
+pub const instruction = "# Move these lines into shooting order."
+pub const strip_columns = "# scene\tcolor\tsetting\ttime\teighths"
+pub const elements_heading = "[elements]"
 pub const end_of_day = "end of day"
 
 // A line's fields.
@@ -56,13 +60,13 @@ pub fn render(board: Board) -> Text {
   add_line(edit text, ["total eighths", "{board.total_eighths}"])
 
   add_line(edit text, [""])
-  add_line(edit text, ["[strips]"])
-  add_line(edit text, ["# Move these lines into shooting order."])
-  add_line(edit text, ["# scene", "color", "setting", "time", "eighths"])
+  add_line(edit text, [strips_heading])
+  add_comment(edit text, instruction)
+  add_comment(edit text, strip_columns)
   add_arrangement(edit text, board)
 
   add_line(edit text, [""])
-  add_line(edit text, ["[elements]"])
+  add_line(edit text, [elements_heading])
   add_line(edit text, ["# id", "category", "name", "scenes"])
   spec above_rows = records(text)
   rows = board.element_table()
@@ -121,7 +125,7 @@ fn add_arrangement(edit text: Text, board: Board) {
         add_line(edit text, [end_of_day, "{days_ended + 1}", "{days[days_ended].eighths}"])
         days_ended += 1
       }
-      :comment(comment) => add_line(edit text, comment.split('\t').list())
+      :comment(comment) => add_comment(edit text, comment)
     }
   }
 }
@@ -139,6 +143,8 @@ fn add_strip(edit text: Text, scene: Scene) {
     "{scene.eighths}",
   ])
 }
+
+fn add_comment(edit text: Text, comment: Str) { add_line(edit text, comment.split('\t').list()) }
 
 fn add_row(edit text: Text, row: ElementRow) {
   proved require is_whole_lines(text) and board.is_printable(row)

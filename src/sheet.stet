@@ -88,7 +88,7 @@ pub fn parse(file: Str, text: Str) -> Sheet {
 }
 
 // Unicode's line breaks besides LF. An editor may write one for Shift-Return or a page break.
-const other_line_breaks: List<Text> = [
+pub const other_line_breaks: List<Text> = [
   "\r\n",
   "\r",
   "\u{b}",
@@ -112,10 +112,14 @@ fn with_plain_line_breaks(text: Str) -> Text {
   plain
 }
 
+pub fn has_control_character(text: Str) -> Bool {
+  text.chars.any(c => unicode.category(c) is :control)
+}
+
 fn Draft.add_line(edit self, typed: Str) {
   line = unicode.words(typed).join(" ")
   if line.is_empty() or line.starts_with("#") { return }
-  if line.chars.any(c => unicode.category(c) is :control) { fail Mistake.control_character }
+  if has_control_character(line) { fail Mistake.control_character }
 
   // An unknown line is refused, since skipping a misspelled one would leave a prop off the board.
   (label, some(rest)) = line.cut(':') else fail Mistake.unknown_line

@@ -1,0 +1,116 @@
+// Reads what the director left between a board's headings. README.md describes the format.
+
+import ./board_file
+import ./labels
+import ./sheet
+
+// `number` has its standard spelling, and `details` are the other four fields as they were typed.
+pub data OldStrip { number: Text, details: List<Text> }
+
+pub type Entry = strip(OldStrip) | day_break | comment(Text)
+
+pub type BoardMistake =
+  | unknown_line
+  | not_utf8
+  | repeated_scene(Repeat)
+  | no_strips_heading
+  | no_elements_heading
+
+// A scene that has two strips, and the line of the first.
+pub data Repeat { scene: Text, first_line: Int }
+
+// `line` counts from 1, and is none if a heading is missing.
+pub data BadBoard { file: Text, line: Int?, mistake: BoardMistake }
+
+pub BoardMistake is Shown {
+  fn text(self) -> Text {
+    match self {
+      :unknown_line =>
+        "expected a strip (a scene number and four more fields), \"end of day\" or a # comment"
+      :not_utf8 => "the line isn't UTF-8"
+      :repeated_scene(repeat) =>
+        "scene {repeat.scene} already has a strip on line {repeat.first_line}"
+      :no_strips_heading => "the {board_file.strips_heading} heading is missing"
+      :no_elements_heading => "the {board_file.elements_heading} heading is missing"
+    }
+  }
+}
+
+pub BadBoard is Shown {
+  fn text(self) -> Text {
+    if @line is some(line) { "{@file}:{line}: {@mistake}" } else { "{@file}: {@mistake}" }
+  }
+}
+
+const padding = ascii_set(" \t")
+const digits_and_padding = ascii_set("0123456789 \t")
+
+// Returns the strips, day breaks and comments in a board's file, in their order.
+pub fn parse(file: Str, contents: [u8]) -> List<Entry> {
+  plain = with_plain_line_breaks(contents)
+  lines = directors_lines(plain) catch mistake { fail BadBoard { file, line: none, mistake } }
+
+  var entries = List<Entry>(), first_lines = Map<Text, Int>()
+  for (line, bytes) in lines {
+    entry = parse_line(bytes) catch mistake { fail BadBoard { file, line, mistake } }
+    if entry is :strip(strip) {
+      if first_lines.get(strip.number) is some(first_line) {
+        repeat = Repeat { scene: strip.number, first_line }
+        fail BadBoard { file, line, mistake: :repeated_scene(repeat) }
+      }
+
+      first_lines[strip.number] = line
+    }
+
+    entries.push(entry)
+  }
+
+  entries
+}
+
+// Unlike a sheet, a board needn't be UTF-8 throughout, so this works on bytes.
+fn with_plain_line_breaks(contents: [u8]) -> List<u8> {
+  var plain = copy contents
+  for line_break in sheet.other_line_breaks {
+    if plain.contains(line_break) { plain = plain.replace(line_break, "\n") }
+  }
+
+  plain
+}
+
+// Returns the lines between the headings that aren't passed over, trimmed and with their numbers.
+fn directors_lines(plain: [u8]) -> List<(Int, [u8])> {
+  var lines = List<(Int, [u8])>(), has_begun = false
+  for index, padded in plain.split('\n') {
+    line = padded.trim_chars(padding)
+    if not has_begun {
+      has_begun = line == board_file.strips_heading
+    } else if line == board_file.elements_heading {
+      return lines
+    } else if not is_passed_over(line) {
+      lines.push((index + 1, line))
+    }
+  }
+
+  fail if has_begun { BoardMistake.no_elements_heading } else { BoardMistake.no_strips_heading }
+}
+
+fn is_passed_over(line: [u8]) -> Bool {
+  line.is_empty() or line == board_file.instruction or line == board_file.strip_columns
+}
+
+// An unknown line is refused, since skipping it would lose what the director wrote.
+fn parse_line(bytes: [u8]) -> Entry {
+  line = bytes.utf8() else fail BoardMistake.not_utf8
+  if line.starts_with("#") { return :comment(line) }
+  if is_day_break(line) { return :day_break }
+
+  fields = line.split('\t').list()
+  if fields.size != 5 or sheet.has_control_character(fields[0]) { fail BoardMistake.unknown_line }
+  number = labels.parse(fields[0]) else fail BoardMistake.unknown_line
+  :strip(OldStrip { number, details: fields[1..].map(field => copy field) })
+}
+
+fn is_day_break(line: [u8]) -> Bool {
+  line.trim_end_chars(digits_and_padding).equals_no_case_ascii(board_file.end_of_day)
+}

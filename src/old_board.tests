@@ -1,0 +1,104 @@
+const top = "stripboard 1\n[strips]\n"
+
+// The first of these lines is line 3 of the file.
+fn parse_between_headings(lines: [u8]) -> List<Entry> {
+  parse("board", concat([top, lines, "\n[elements]\n"]))
+}
+
+fn strip(number: Str) -> Entry { :strip(OldStrip { number, details: ["a", "b", "c", "d"] }) }
+
+fn message_for(contents: [u8]) -> Text {
+  _ = parse("board", contents) catch problem { return "{problem}" }
+  "accepted"
+}
+
+test "strips, day breaks and comments come back in their order, whatever ends or pads a line" {
+  lines = [
+    "stripboard 1",
+    "[strips]",
+    "# Move these lines into shooting order.",
+    "2\ta\tb\tc\td",
+    "",
+    "# scene\tcolor\tsetting\ttime\teighths",
+    "end of day",
+    "#  Pier\t\t4\u{a0}",
+    "1\ta\tb\tc\td",
+    "[elements]",
+  ]
+  pad = each("", " ", "\t \t")
+  ending = each("\n", "\r", "\r\n", "\u{b}", "\u{c}", "\u{85}", "\u{2028}", "\u{2029}")
+  text = lines.map(line => "{pad}{line}{pad}").join(ending)
+  expect parse("board", text)
+    == [strip("2"), :day_break, :comment("#  Pier\t\t4\u{a0}"), strip("1")]
+  expect parse("board", text.replace("end of day", "Lunch")) fails BadBoard { line: 7, .. }
+}
+
+test "what's outside the headings doesn't matter" (before: List<u8>, after: List<u8>) {
+  // An earlier [strips] would be the heading, unless it shares its line.
+  above = before.replace("[strips]", "see [strips]")
+  contents = concat([above, "\n[elements]\n[strips]\n# Pier\n[elements]\n", after, "\n[strips]\nx"])
+  expect parse("board", contents) == [:comment("# Pier")]
+}
+
+expect parse("board", "[strips]\n[elements]\n[strips]\n# Pier\n[elements]\n") == []
+
+test "a day break may be in any case, with any digits after it" {
+  line = each("end of day", "END OF DAY", "End Of Day7", "end of day\t1\t2\t3\t4", "end of day 1 2")
+  expect parse_between_headings(line) == [:day_break]
+  expect parse_between_headings(line + "9".repeat(40)) == [:day_break]
+}
+
+test "a strip's scene number may be spelled as a sheet's may" {
+  number = each("12a", "012A", "12A ", "\u{a0}12A", "1\u{200b}2a", "\u{feff}12A")
+  expect parse_between_headings("{number}\ta\tb\tc\td") == [strip("12A")]
+}
+
+test "a strip's other fields are kept as they were typed" {
+  expect parse_between_headings("1\t\t INT\t#\t08")
+    == [:strip(OldStrip { number: "1", details: ["", " INT", "#", "08"] })]
+}
+
+test "any other line is refused" {
+  line = each(
+    "Lunch",
+    "7",
+    "[strips]",
+    "[Elements]",
+    "end of days",
+    "end  of day",
+    "end of day #1",
+    "end of day \u{ff11}",
+    "1 end of day",
+    "\u{a0}",
+    "\u{a0}# Pier",
+    "1 a b c d",
+    "1\ta\tb\tc\t",
+    "\ta\tb\tc\td",
+    "1\ta\tb\tc\td\te",
+    "1 A\ta\tb\tc\td",
+    "1,2\ta\tb\tc\td",
+    "1#\ta\tb\tc\td",
+    "1\u{1}\ta\tb\tc\td",
+    "\u{200b}\ta\tb\tc\td",
+  )
+
+  expect parse_between_headings(line) fails BadBoard { line: 3, mistake: :unknown_line, .. }
+}
+
+test "the first bad line is the one that's named" {
+  repeat = "01\ta\tb\tc\td\n"
+  start = "{top}1\ta\tb\tc\td\n\n"
+  expect message_for(concat([start, repeat, "Lunch\n[elements]"]))
+    == "board:5: scene 1 already has a strip on line 3"
+  expect message_for(concat([start, "# Caf", [0xe9], "\n", repeat, "[elements]"]))
+    == "board:5: the line isn't UTF-8"
+  expect message_for(concat([start, "Lunch\n", [0xe9], "\n[elements]"]))
+    .starts_with("board:5: expected a strip")
+}
+
+test "a missing heading is reported before any line" {
+  expect message_for(each("stripboard 1", "stripboard 1\nLunch\n[elements]"))
+    == "board: the [strips] heading is missing"
+  expect message_for(each(top, "{top}1\tcast\tMara\t1", "stripboard 1\n[elements]\n[strips]"))
+    == "board: the [elements] heading is missing"
+}
