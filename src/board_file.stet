@@ -144,6 +144,17 @@ fn add_strip(edit text: Text, scene: Scene) {
   ])
 }
 
+// Returns true if these are exactly the fields that follow the number on this scene's strip.
+pub fn are_details_of(fields: [Text], scene: Scene) -> Bool {
+  claim result == (fields.map(field => field.bytes) == strip_record(scene)[1..])
+
+  fields is [color, setting, time, eighths]
+    and color == scene.color().name
+    and setting == scene.setting.label
+    and time == scene.time.label
+    and eighths == "{scene.eighths}"
+}
+
 fn add_comment(edit text: Text, comment: Str) { add_line(edit text, comment.split('\t').list()) }
 
 fn add_row(edit text: Text, row: ElementRow) {

@@ -9,6 +9,10 @@ pub data OldStrip { number: Text, details: List<Text> }
 
 pub type Entry = strip(OldStrip) | day_break | comment(Text)
 
+pub fn strips_in(entries: [Entry]) -> List<OldStrip> {
+  entries.filter_map(entry => if entry is :strip(strip) { strip } else { none })
+}
+
 pub type BoardMistake =
   | unknown_line
   | not_utf8
