@@ -11,7 +11,9 @@ import ./src/board_file
 import ./src/conflicts
 import ./src/element
 import ./src/folder
+import ./src/old_board
 import ./src/recognize
+import ./src/revision
 import ./src/scene
 import ./src/schedule
 import ./src/sheet
@@ -67,7 +69,8 @@ pub fn from_folder(sheets: grants.Readable) -> Board
 // What to do if something already has the board's name. It may hold the director's order.
 pub type IfExists = refuse | replace
 
-// `write` was asked to replace a file that is neither a board nor empty, and left it as it was.
+// A call was asked to replace or update a file that is neither a board nor empty, and left it as it
+// was.
 pub data NotABoard { file: Text }
 
 pub NotABoard is Shown {
@@ -148,6 +151,34 @@ pub fn write(
   }
 
   made
+}
+
+pub type Update = revision.Update
+pub type BadBoard = old_board.BadBoard
+pub type BoardMistake = old_board.BoardMistake
+pub type Repeat = old_board.Repeat
+
+// Brings the board in the file `name` up to date with the sheets, keeping the director's order, day
+// breaks and comments. Returns it with the scenes that were added, dropped and changed.
+//
+// A free name or an empty file gets a new board, and any other file that isn't a board fails with
+// NotABoard. A board whose lines can't be understood fails with BadBoard, and stays as it was. The
+// file isn't locked, so an edit that's saved during the call may be lost.
+pub fn update(sheets: grants.Readable, output: grants.Writable, name: Str) -> Update
+    fails Conflict | BadSheet | NoSheets | TooLong | NotABoard | BadBoard | io.Error uses files {
+  fresh = from_folder(sheets)
+  occupant = recognize.occupant(output.readable, name)
+  entries = match occupant {
+    :nothing | :empty_file => List<old_board.Entry>()
+    // It's read in one call, since pieces could come from two boards if another caller saved one.
+    :board => old_board.parse(name, output.readable.read(name))
+    :other_file => fail NotABoard { file: name }
+  }
+
+  revised = revision.revise(fresh, entries)
+  text = board_file.render(revised.board)
+  if occupant is :nothing { output.save_new(name, text) } else { output.save(name, text) }
+  revised
 }
 
 // True if the latest look was at this file, and found a board or nothing in it.

@@ -1,0 +1,221 @@
+// Updating one small board: four sheets, and a director who has arranged them into two days.
+
+import grants { fake_folder }
+import io
+import stripboard { BadBoard, Scene, Update }
+import system { FakeDisk }
+
+with Fs, Disk, FileInfo, FileControl = FakeDisk.new()
+
+const mara = "Cast: 1 = Mara"
+
+// These are lines 7 to 13 of the director's board.
+const directors_lines: List<Text> = [
+  "# Harbor",
+  "3\tgreen\tEXT\tNIGHT\t18",
+  "2\tyellow\tEXT\tDAY\t3",
+  "End of day 1",
+  "4\tblue\tINT\tNIGHT\t5",
+  "end of day",
+  "1\twhite\tINT\tDAY\t11",
+]
+
+const rows: List<Text> = ["1\tcast\tMara\t1, 2, 3", "P1\tprop\tKey\t4"]
+
+fn file_of(lines: [Text], total: Int = 37, table_rows: [Text] = rows) -> Text {
+  """
+    stripboard 1
+    total eighths\t{total}
+
+    [strips]
+    # Move these lines into shooting order.
+    # scene\tcolor\tsetting\ttime\teighths
+    {lines.join("\n")}
+
+    [elements]
+    # id\tcategory\tname\tscenes
+    {table_rows.join("\n")}
+
+    """
+}
+
+// Returns the director's board with the lines of these numbers changed.
+fn directors_board(edits: [(Int, Str)] = []) -> Text {
+  var lines = copy directors_lines
+  for (number, line) in edits { lines[number - 7] = line }
+  file_of(lines)
+}
+
+fn updated_board() -> Text {
+  directors_board([(10, "end of day\t1\t21"), (12, "end of day\t2\t5")])
+}
+
+fn new_board() -> Text {
+  file_of([13, 9, 8, 11].map(number => directors_lines[number - 7]))
+}
+
+fn put_sheet(number: Str, setting: Str, time: Str, eighths: Int, elements: Str = "") {
+  text = "Scene: {number}\nEighths: {eighths}\nSetting: {setting}\nTime: {time}\n{elements}"
+  Fs.write_file("{number}.txt", text)
+}
+
+fn put_sheets() {
+  put_sheet("1", "INT", "DAY", 11, mara)
+  put_sheet("2", "EXT", "DAY", 3, mara)
+  put_sheet("3", "EXT", "NIGHT", 18, mara)
+  put_sheet("4", "INT", "NIGHT", 5, "Prop: P1 = Key")
+}
+
+// The board is in a hidden folder, which keeps it apart from the sheets.
+const path = ".schedule/board"
+
+fn set_up(contents: [u8] = directors_board()) {
+  put_sheets()
+  Fs.write_file(path, contents)
+}
+
+fn update(name: Str = path) -> Update {
+  stripboard.update(fake_folder().readable, fake_folder(), name)
+}
+
+fn saved(name: Str = path) -> Text { fake_folder().readable.read_text(name) }
+
+fn numbers(scenes: [Scene]) -> List<Text> { scenes.map(scene => scene.number) }
+
+fn has_no_news(result: Update) -> Bool {
+  result.added.is_empty() and result.dropped.is_empty() and result.changed.is_empty()
+}
+
+// Returns the message that an update fails with, having checked that it changed nothing.
+fn refusal() -> Text {
+  before = copy Fs.files
+  _ = update() catch problem {
+    expect Fs.files == before
+    return "{problem}"
+  }
+
+  panic("the board was updated")
+}
+
+test "an update numbers the days and adds them up, and a second one changes nothing" {
+  put_sheets()
+  name = each(path, "board")
+  Fs.write_file(name, directors_board())
+  for _ in 0..2 {
+    result = update(name)
+    expect saved(name) == updated_board()
+    expect result.board.total_eighths == 37 and has_no_news(result)
+    expect numbers(result.board.strips()) == ["3", "2", "4", "1"]
+    expect result.board.days().map(day => (numbers(day.scenes).join(" "), day.eighths))
+      == [("3 2", 21), ("4", 5)]
+    expect numbers(result.board.unscheduled()) == ["1"]
+    expect result.board.element_table()[0].scenes == ["1", "2", "3"]
+  }
+}
+
+test "a revision drops, changes and adds strips" {
+  set_up()
+  io.remove("4.txt")
+  put_sheet("2", "INT", "NIGHT", 7, mara)
+  put_sheet("2A", "EXT", "DAY", 4, mara)
+  put_sheet("A1", "INT", "DAY", 2)
+  result = update()
+  lines: List<Text> = [
+    "# Harbor",
+    "3\tgreen\tEXT\tNIGHT\t18",
+    "2\tblue\tINT\tNIGHT\t7",
+    "end of day\t1\t25",
+    "end of day\t2\t0",
+    "1\twhite\tINT\tDAY\t11",
+    "A1\twhite\tINT\tDAY\t2",
+    "2A\tyellow\tEXT\tDAY\t4",
+  ]
+  expect saved() == file_of(lines, 42, ["1\tcast\tMara\t1, 2, 2A, 3"])
+  expect result.added == ["A1", "2A"] and result.dropped == ["4"] and result.changed == ["2"]
+}
+
+test "the sheets win over the director's edits to strips" {
+  set_up(directors_board([
+    (8, "# 3\tgreen\tEXT\tNIGHT\t18"),
+    (9, "002\tyellow\tEXT\tDAY\t3"),
+    (11, "4\tpink\tINT\tNIGHT\t5"),
+  ]))
+
+  result = update()
+  expect saved() == file_of([
+    "# Harbor",
+    "# 3\tgreen\tEXT\tNIGHT\t18",
+    "2\tyellow\tEXT\tDAY\t3",
+    "end of day\t1\t3",
+    "4\tblue\tINT\tNIGHT\t5",
+    "end of day\t2\t5",
+    "1\twhite\tINT\tDAY\t11",
+    "3\tgreen\tEXT\tNIGHT\t18",
+  ])
+  expect result.added == ["3"] and result.dropped == [] and result.changed == ["4"]
+}
+
+test "a board that has been through a spreadsheet is updated, if its strips are UTF-8" {
+  lines = directors_board().lines().map(line => "{line}{"\t".repeat(5 - line.count("\t"))}\r")
+  contents = "\u{feff}{lines.join("")}".bytes.replace("Mara", concat(["Mar", [0xe9], "a"]))
+  set_up(contents)
+  expect has_no_news(update())
+  expect saved() == updated_board()
+
+  set_up(contents.replace("Harbor", concat(["Harb", [0xe9], "or"])))
+  expect refusal() == "{path}:7: the line isn't UTF-8"
+}
+
+test "a line that isn't understood fails the update" {
+  (number, line) = each<(Int, Str)>(
+    (10, "Lunch"),
+    (10, "End of day 1, early wrap"),
+    (8, "3\tgreen\tEXT\tNIGHT\t18\tneeds a crane"),
+  )
+
+  set_up(directors_board([(number, line)]))
+  expect refusal().starts_with("{path}:{number}: expected a strip")
+}
+
+test "a scene with two strips fails the update" {
+  set_up(directors_board([(13, "03\tgreen\tEXT\tNIGHT\t18")]))
+  expect refusal() == "{path}:13: scene 3 already has a strip on line 8"
+  expect update() fails BadBoard {
+    line: 13,
+    mistake: :repeated_scene(stripboard.Repeat { scene: "3", first_line: 8 }),
+    ..,
+  }
+}
+
+test "a board that's cut off fails the update" {
+  set_up(directors_board().lines()[..13].join("\n") + each("", "\n"))
+  expect refusal() == "{path}: the [elements] heading is missing"
+  expect update() fails BadBoard { line: none, mistake: :no_elements_heading, .. }
+}
+
+test "a free name or an empty file gets a new board" {
+  set_up("")
+  name = each(path, "free")
+  result = update(name)
+  expect saved(name) == new_board()
+  expect result.board.days().is_empty() and numbers(result.board.unscheduled()) == result.added
+  expect result.added == ["1", "2", "3", "4"] and result.dropped == [] and result.changed == []
+}
+
+test "a file that isn't a board isn't updated" {
+  set_up(each("Call the caterer", "Notes\n[strips]\n[elements]\n"))
+  expect refusal().starts_with("{path} isn't a board")
+}
+
+test "replacing starts again in script order, whatever the director wrote" {
+  set_up(directors_board([(10, each("End of day 1", "Lunch"))]))
+  made = stripboard.write(fake_folder().readable, fake_folder(), path, :replace)
+  expect saved() == new_board() and made.days().is_empty()
+}
+
+test "the sheets' problems come first" {
+  set_up(each(directors_board(), directors_board([(10, "Lunch")]), "Call the caterer"))
+  put_sheet("4", "INT", "NIGHT", 5, "Prop: P1 = Key\nCast: 1 = Ines")
+  expect refusal() == `ID 1 is cast "Mara" in 1.txt, but cast "Ines" in 4.txt`
+  expect update() fails stripboard.Conflict(_)
+}
