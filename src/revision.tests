@@ -43,3 +43,15 @@ test "a strip has changed unless its other four fields are exactly as they're wr
   expect update.changed == ["3", "1"]
   expect update.board.strips() == ["3", "2", "1"].map(number => sample(number).scene)
 }
+
+test "whatever a scene's number or a comment holds, updating again changes nothing" (
+  number: Text,
+  comment: Text,
+) {
+  fresh = board.build([sample("1{number}")]) catch _ { return }
+  entries = old_board.parse("board", "[strips]\n#{comment}\n[elements]") catch _ { return }
+  once = board_file.render(revise(fresh, entries).board)
+  again = revise(fresh, old_board.parse("board", once))
+  expect board_file.render(again.board) == once
+  expect again.added == [] and again.dropped == [] and again.changed == []
+}

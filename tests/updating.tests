@@ -1,9 +1,11 @@
 // Updating one small board: four sheets, and a director who has arranged them into two days.
 
+import file_details
 import grants { fake_folder }
 import io
 import stripboard { BadBoard, Scene, Update }
 import system { FakeDisk }
+import tasks
 
 with Fs, Disk, FileInfo, FileControl = FakeDisk.new()
 
@@ -218,4 +220,55 @@ test "the sheets' problems come first" {
   put_sheet("4", "INT", "NIGHT", 5, "Prop: P1 = Key\nCast: 1 = Ines")
   expect refusal() == `ID 1 is cast "Mara" in 1.txt, but cast "Ines" in 4.txt`
   expect update() fails stripboard.Conflict(_)
+}
+
+test "whatever fails, an update leaves the director's board or the updated one" {
+  set_up()
+  is_saved = simulate(() => has_no_news(update())) catch io.Error(_) { false }
+  expect Fs.files[path] == updated_board() or (not is_saved and Fs.files[path] == directors_board())
+}
+
+test "a power cut leaves the director's board or the updated one" {
+  put_sheets()
+  fake_folder().save("board", directors_board())
+  Disk.power_loss_after = each(0..10)
+  is_saved = has_no_news(update("board")) catch io.Error(_) { false }
+  Disk.restart(each(0..10))
+  expect saved("board") == updated_board() or (not is_saved and saved("board") == directors_board())
+}
+
+test "a board that can't be read, or saved, stays as it was" {
+  set_up()
+  Fs.free_bytes = 0
+  expect update() fails io.Error { reason: :full, .. }
+  file_details.chmod(path, 0o200)
+  expect update() fails io.Error { reason: :denied, .. }
+  expect Fs.files[path] == directors_board()
+}
+
+test "several callers can update one board at once" {
+  put_sheets()
+  Fs.write_file("board", directors_board())
+  results = simulate(only: [], () => tasks.map([1, 2, 3], _ => update("board")))
+  expect results.all(has_no_news) and saved("board") == updated_board()
+}
+
+test "an update doesn't overwrite a file that takes a free name during the call" {
+  set_up("Call the caterer")
+  (_, is_moved) = simulate(
+    only: [],
+    () => tasks.all(
+      () => some(update(".free")) catch _ { none },
+      () => {
+        {
+          io.rename_new(path, ".free")
+          true
+        } catch io.Error { reason: :exists, .. } {
+          false
+        }
+      },
+    ),
+  )
+
+  expect saved(if is_moved { ".free" } else { path }) == "Call the caterer"
 }
