@@ -31,6 +31,19 @@ fn check_in_the_way() {
   panic("the video was replaced")
 }
 
+fn check_in_the_way_of_an_update() {
+  sheets = grants.readable("demo/sheets")
+  _ = stripboard.update(
+    sheets,
+    grants.writable(scratch),
+    "scout.mov",
+  ) catch stripboard.NotABoard(_) {
+    return
+  }
+
+  panic("the video was updated")
+}
+
 fn check_memory() {
   :ok(_, _, peak) = Process.resource_usage() else panic("the peak memory isn't known")
   if peak >= 50_000_000 { panic("the program took {peak} bytes of memory") }
@@ -43,6 +56,7 @@ fn main() {
   io.open_to_write("{scratch}/scout.mov").resize(500_000_000)
   check_among_sheets()
   check_in_the_way()
+  check_in_the_way_of_an_update()
   check_memory()
   io.remove_tree(scratch)
 }
