@@ -166,6 +166,77 @@ pub type Repeat = old_board.Repeat
 // file isn't locked, so an edit that's saved during the call may be lost.
 pub fn update(sheets: grants.Readable, output: grants.Writable, name: Str) -> Update
     fails Conflict | BadSheet | NoSheets | TooLong | NotABoard | BadBoard | io.Error uses files {
+  // Besides the sheets, it only reads the file that it was asked to update, and only a board whole.
+  claim never uses files except [
+    from_folder,
+    grants.Readable.read_bytes_at,
+    grants.Readable.read,
+    grants.Writable.save_new,
+    grants.Writable.save,
+  ]
+  claim before from_folder(source) { identical(source, sheets) }
+  claim before grants.Readable.read_bytes_at(source, looked_at, _, size) {
+    size <= 1_048_576
+      and if from_folder returned _ { identical(source, output.readable) and looked_at == name }
+  }
+
+  claim before grants.Readable.read(source, file, max_bytes) {
+    if from_folder returned _ {
+      identical(source, output.readable) and file == name and recognize.occupant returned :board
+    } else {
+      max_bytes <= 1_048_576
+    }
+  }
+
+  // It revises the board that the sheets make, by all that was in the old one.
+  claim before revision.revise(made, entries) {
+    any from_folder(_) returned given { identical(given, made) }
+      and if recognize.occupant returned :board {
+        any grants.Readable.read(_, _, _) returned contents {
+          old_board.parse(name, contents) returned entries
+        }
+      } else {
+        entries.is_empty()
+      }
+  }
+
+  // It saves that revision once, and returns it. It only overwrites a board or an empty file.
+  claim before grants.Writable.save_new(target, saved_name, data) {
+    identical(target, output)
+      and saved_name == name
+      and any revision.revise(_, _) returned made { data == board_file.render(made.board).bytes }
+  }
+
+  claim before grants.Writable.save(target, saved_name, data) {
+    was_found_replaceable(output.readable, name)
+      and identical(target, output)
+      and saved_name == name
+      and any revision.revise(_, _) returned made { data == board_file.render(made.board).bytes }
+  }
+
+  claim grants.Writable.save_new.calls.size + grants.Writable.save.calls.size <= 1
+  claim if succeeds {
+    spec text = board_file.render(result.board).bytes
+    revision.revise returned result
+      and (grants.Writable.save_new(data: text) returned _
+        or grants.Writable.save(data: text) returned _)
+  }
+
+  // The sheets' problems come first, and it refuses nothing by itself but a file that isn't a
+  // board.
+  claim before recognize.occupant(_, _) { from_folder returned _ }
+  claim fails
+    == (from_folder failed _
+      or recognize.occupant failed _
+      or recognize.occupant returned :other_file
+      or grants.Readable.read failed _
+      or old_board.parse failed _
+      or grants.Writable.save_new failed _
+      or grants.Writable.save failed _)
+  claim every from_folder(_) failed problem {
+    if problem is Conflict(conflict) { fails Conflict(conflict) }
+  }
+
   fresh = from_folder(sheets)
   occupant = recognize.occupant(output.readable, name)
   entries = match occupant {

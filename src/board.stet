@@ -19,12 +19,13 @@ pub type Board {
   pub readonly total_eighths: Eighths = 0,
 }
   claim @total_eighths == @scenes.values.sum(scene => scene.eighths)
-  claim @shooting_order == schedule.strips_in(@lines)
+  claim @shooting_order == schedule.scenes_on(@lines)
   claim is_permutation(@shooting_order, @scenes.values)
   // No scene is on two strips.
   claim @scenes.values.all_distinct(scene => scene.number)
   // Nothing on the board could break a line of its file.
   claim every scene in @scenes.values { labels.is_label(scene.number) }
+  claim schedule.has_valid_comments(@lines)
   claim every element: Id<Element> {
     if @elements.get(element) is some(found) { fits_on_a_line(found) }
   }
@@ -69,17 +70,35 @@ pub spec fn length_of(sheets: [Sheet]) -> Int { sheets.sum(sheet => sheet.scene.
 pub fn Board.strips(self) -> [Scene] { @shooting_order }
 
 // Returns the shooting days, one for each day break. A new board has none.
-pub fn Board.days(self) -> List<Day> { schedule.split_into_days(@lines).0 }
+pub fn Board.days(self) -> List<Day> {
+  claim schedule.are_days_of(result, @arrangement())
+
+  schedule.split_into_days(@lines).0
+}
 
 // Returns the scenes after the last day break, which is all of them if there's none.
-pub fn Board.unscheduled(self) -> List<Scene> { schedule.split_into_days(@lines).1 }
+pub fn Board.unscheduled(self) -> List<Scene> {
+  claim result == schedule.since_last_break(@arrangement())
+
+  schedule.split_into_days(@lines).1
+}
+
+// No scene is left out of the schedule or shot twice, and no page is lost from the days' lengths.
+pub proof fn days_add_up(board: Board) {
+  claim board.days().flat_map(day => day.scenes) + board.unscheduled() == board.strips()
+  claim board.days().sum(day => day.eighths) + board.unscheduled().sum(scene => scene.eighths)
+    == board.total_eighths
+}
 
 // Returns the strips, day breaks and comments, in the file's order.
 internal fn Board.arrangement(self) -> [Line] { @lines }
 
 // Puts the strips in another order, with any day breaks and comments among them.
 internal fn Board.arrange(edit self, take lines: List<Line>) {
-  proved require is_permutation(schedule.strips_in(lines), @strips())
+  proved require is_permutation(schedule.scenes_on(lines), @strips())
+  proved require schedule.has_valid_comments(lines)
+  claim @arrangement() == old lines and is_permutation(@strips(), (old self).strips())
+  claim @total_eighths == old @total_eighths and @element_table() == (old self).element_table()
 
   @shooting_order = schedule.strips_in(lines)
   @lines = lines
@@ -164,6 +183,7 @@ pub fn build(sheets: [Sheet]) -> Board {
   }
 
   claim if succeeds { result.total_eighths == length_of(sheets) }
+  claim if succeeds { result.arrangement().all(line => line is :strip(_)) }
   claim if succeeds {
     is_permutation(result.strips(), sheets.map(sheet => sheet.scene))
   }
@@ -199,6 +219,8 @@ pub fn build(sheets: [Sheet]) -> Board {
   var board = Board {}
   for at, sheet in ordered {
     invariant board.strips() == ordered[..at].map(done => done.scene)
+    invariant board.total_eighths == length_of(ordered[..at])
+    invariant board.arrangement().all(line => line is :strip(_))
     invariant every id: Text {
       every number: Text {
         board.links(id, number) == ordered[..at].any(done => lists(done, id, number))
@@ -262,6 +284,8 @@ fn Board.add_sheet(edit self, sheet: Sheet) {
   proved require every strip in @strips() { strip.number != sheet.scene.number }
   claim fails == (old @total_eighths + sheet.scene.eighths > Int.max_value())
   claim if succeeds { @strips() == (old self).strips() + [sheet.scene] }
+  claim if succeeds { @total_eighths == old @total_eighths + sheet.scene.eighths }
+  claim if succeeds { @lines == old @lines + [Line.strip(sheet.scene)] }
   claim if succeeds {
     every id: Text {
       every number: Text {

@@ -8,6 +8,7 @@ part proofs/board_file
 import ./board { Board, ElementRow }
 import ./labels
 import ./scene { Scene }
+import ./schedule { Line }
 import ./sheet { Sheet }
 
 pub const first_line = "stripboard 1"
@@ -24,11 +25,11 @@ type Record = [[u8]]
 spec fn records(text: [u8]) -> [Record] { text.line_list().map(line => line.parts('\t')) }
 
 // What README.md says that a board's file holds.
-spec fn file_of(total: Int, strips: [Record], rows: [Record]) -> [Record] {
+spec fn file_of(total: Int, lines: [Record], rows: [Record]) -> [Record] {
   [["stripboard 1"], ["total eighths", signed_decimal(total)]]
     + [[""], ["[strips]"], ["# Move these lines into shooting order."]]
     + [["# scene", "color", "setting", "time", "eighths"]]
-    + strips
+    + lines
     + [[""], ["[elements]"], ["# id", "category", "name", "scenes"]]
     + rows
 }
@@ -43,6 +44,25 @@ spec fn strip_record(scene: Scene) -> Record {
   ]
 }
 
+// A line for each strip, day break and comment.
+spec fn line_records(lines: [Line]) -> [Record] {
+  last = lines.last() else return []
+  above = lines[..lines.size - 1]
+  line_records(above) + [line_record(last, above)]
+}
+
+spec fn line_record(line: Line, above: [Line]) -> Record {
+  match line {
+    :strip(scene) => strip_record(scene)
+    :day_break => [
+      "end of day",
+      signed_decimal(schedule.breaks_in(above) + 1),
+      signed_decimal(schedule.length_of(schedule.since_last_break(above))),
+    ]
+    :comment(text) => text.bytes.parts('\t')
+  }
+}
+
 spec fn row_record(row: ElementRow) -> Record {
   scenes = row.scenes.map(number => number.bytes)
   [row.element.id, row.element.category.name, row.element.name, scenes.join(", ")]
@@ -51,7 +71,7 @@ spec fn row_record(row: ElementRow) -> Record {
 pub fn render(board: Board) -> Text {
   claim records(result) == file_of(
     board.total_eighths,
-    board.strips().map(strip_record),
+    line_records(board.arrangement()),
     board.element_table().map(row_record),
   )
 
@@ -63,6 +83,7 @@ pub fn render(board: Board) -> Text {
   add_line(edit text, [strips_heading])
   add_comment(edit text, instruction)
   add_comment(edit text, strip_columns)
+  proof own_comments_read_back()
   add_arrangement(edit text, board)
 
   add_line(edit text, [""])
@@ -99,10 +120,17 @@ pub proof fn file_has_each_scene_once(sheets: [Sheet]) {
   }
 
   if board.build(sheets) returns made {
-    entries_read_back(made.total_eighths, made.strips(), made.element_table())
+    file_has_each_strip_once(made)
     prove sheets.map(sheet => sheet.scene).map(strip_record)
       == sheets.map(sheet => strip_record(sheet.scene))
   }
+}
+
+// However the director arranges a board, its file has its strips in their order, and no others.
+pub proof fn file_has_each_strip_once(made: Board) {
+  claim with_fields(5, records(render(made))) == made.strips().map(strip_record)
+
+  entries_read_back(made.total_eighths, made.arrangement(), made.element_table())
 }
 
 // It has the whole table too, and each row's scenes can be told apart.
@@ -112,13 +140,20 @@ pub proof fn file_has_each_row_once(made: Board) {
     row_record(row)[3].text_parts(", ") == row.scenes.map(number => number.bytes)
   }
 
-  entries_read_back(made.total_eighths, made.strips(), made.element_table())
+  entries_read_back(made.total_eighths, made.arrangement(), made.element_table())
 }
 
 fn add_arrangement(edit text: Text, board: Board) {
+  proved require is_whole_lines(text)
+  claim is_whole_lines(text)
+  claim records(text) == records(old text) + line_records(board.arrangement())
+
   days = board.days()
   var days_ended = 0
-  for line in board.arrangement() {
+  for at, line in board.arrangement() {
+    invariant is_whole_lines(text) and days_ended == schedule.breaks_in(board.arrangement()[..at])
+    invariant records(text) == records(old text) + line_records(board.arrangement()[..at])
+
     match line {
       :strip(scene) => add_strip(edit text, scene)
       :day_break => {
@@ -155,7 +190,14 @@ pub fn are_details_of(fields: [Text], scene: Scene) -> Bool {
     and eighths == "{scene.eighths}"
 }
 
-fn add_comment(edit text: Text, comment: Str) { add_line(edit text, comment.split('\t').list()) }
+fn add_comment(edit text: Text, comment: Str) {
+  proved require is_whole_lines(text) and schedule.is_comment(comment)
+  claim is_whole_lines(text) and records(text) == records(old text) + [comment.bytes.parts('\t')]
+
+  proof line_reads_back(text, comment)
+  text.add(comment)
+  text.push('\n')
+}
 
 fn add_row(edit text: Text, row: ElementRow) {
   proved require is_whole_lines(text) and board.is_printable(row)

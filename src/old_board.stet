@@ -2,6 +2,7 @@
 
 import ./board_file
 import ./labels
+import ./schedule
 import ./sheet
 
 // `number` has its standard spelling, and `details` are the other four fields as they were typed.
@@ -9,7 +10,20 @@ pub data OldStrip { number: Text, details: List<Text> }
 
 pub type Entry = strip(OldStrip) | day_break | comment(Text)
 
+pub spec fn strips_on(entries: [Entry]) -> [OldStrip] {
+  entries.filter_map(entry => if entry is :strip(strip) { strip } else { none })
+}
+
+// True if no scene has two strips, and each comment can be written back as it is.
+pub spec fn are_valid(entries: [Entry]) -> Bool {
+  strips_on(entries).all_distinct(strip => strip.number) and every entry in entries {
+    if entry is :comment(text) { schedule.is_comment(text) }
+  }
+}
+
 pub fn strips_in(entries: [Entry]) -> List<OldStrip> {
+  claim result == strips_on(entries)
+
   entries.filter_map(entry => if entry is :strip(strip) { strip } else { none })
 }
 
@@ -51,11 +65,16 @@ const digits_and_padding = ascii_set("0123456789 \t")
 
 // Returns the strips, day breaks and comments in a board's file, in their order.
 pub fn parse(file: Str, contents: [u8]) -> List<Entry> {
+  claim if succeeds { are_valid(result) }
+
   plain = with_plain_line_breaks(contents)
   lines = directors_lines(plain) catch mistake { fail BadBoard { file, line: none, mistake } }
 
   var entries = List<Entry>(), first_lines = Map<Text, Int>()
   for (line, bytes) in lines {
+    invariant are_valid(entries)
+    invariant every strip in strips_on(entries) { first_lines.has(strip.number) }
+
     entry = parse_line(bytes) catch mistake { fail BadBoard { file, line, mistake } }
     if entry is :strip(strip) {
       if first_lines.get(strip.number) is some(first_line) {
@@ -105,7 +124,10 @@ fn is_passed_over(line: [u8]) -> Bool {
 
 // An unknown line is refused, since skipping it would lose what the director wrote.
 fn parse_line(bytes: [u8]) -> Entry {
+  claim if succeeds and result is :comment(text) { schedule.is_comment(text) }
+
   line = bytes.utf8() else fail BoardMistake.not_utf8
+  if line.has('\n') or line.has('\r') { panic("the file was split at every line break") }
   if line.starts_with("#") { return :comment(line) }
   if is_day_break(line) { return :day_break }
 

@@ -1,5 +1,7 @@
 // Brings the director's arrangement up to date with the sheets.
 
+part proofs/revision
+
 import ./board { Board }
 import ./board_file
 import ./old_board { Entry, OldStrip }
@@ -17,9 +19,65 @@ pub data Update {
   changed: List<Text>,
 }
 
+spec fn find_scene(scenes: [Scene], number: Text) -> Scene? {
+  scenes.first_where(scene => scene.number == number)
+}
+
+// The director's lines in their order, with each strip made afresh, or left out if it has no sheet.
+spec fn kept_lines(entries: [Entry], scenes: [Scene]) -> [Line] {
+  entries.filter_map(entry => kept_line(entry, scenes))
+}
+
+spec fn kept_line(entry: Entry, scenes: [Scene]) -> Line? {
+  match entry {
+    :strip(strip) => if find_scene(scenes, strip.number) is some(scene) {
+      Line.strip(scene)
+    } else {
+      none
+    }
+    :day_break => Line.day_break
+    :comment(text) => Line.comment(text)
+  }
+}
+
+spec fn without_strips(scenes: [Scene], strips: [OldStrip]) -> [Scene] {
+  scenes.filter(scene => not strips.any(strip => strip.number == scene.number))
+}
+
+spec fn without_sheets(strips: [OldStrip], scenes: [Scene]) -> [OldStrip] {
+  strips.filter(strip => find_scene(scenes, strip.number) is none)
+}
+
+spec fn outdated(strips: [OldStrip], scenes: [Scene]) -> [OldStrip] {
+  strips.filter(strip => is_outdated(strip, scenes))
+}
+
+spec fn is_outdated(strip: OldStrip, scenes: [Scene]) -> Bool {
+  find_scene(scenes, strip.number) is some(scene)
+    and not board_file.are_details_of(strip.details, scene)
+}
+
 // Arranges a new board as the old one's entries were.
 pub fn revise(take fresh: Board, entries: [Entry]) -> Update {
+  spec current = (old fresh).strips()
+  spec typed = old_board.strips_on(entries)
+  spec new_scenes = without_strips(current, typed)
+
+  proved require old_board.are_valid(entries)
+  claim result.board.arrangement()
+    == kept_lines(entries, current) + new_scenes.map(scene => Line.strip(scene))
+  claim result.added == new_scenes.map(scene => scene.number)
+  claim result.dropped == without_sheets(typed, current).map(strip => strip.number)
+  claim result.changed == outdated(typed, current).map(strip => strip.number)
+
+  // Whatever the director typed, no scene is lost, doubled or altered, and neither is the table.
+  claim is_permutation(result.board.strips(), current)
+  claim result.board.total_eighths == (old fresh).total_eighths
+  claim result.board.element_table() == (old fresh).element_table()
+
   scenes = Map.of(fresh.strips(), scene => (scene.number, scene))
+  prove current.all_distinct(scene => scene.number)
+  prove every number: Text { scenes.get(number) == find_scene(current, number) }
   old_strips = old_board.strips_in(entries)
   old_numbers = Set.of(old_strips.map(strip => strip.number))
   added = fresh.strips().filter(scene => not old_numbers.has(scene.number))
@@ -27,6 +85,12 @@ pub fn revise(take fresh: Board, entries: [Entry]) -> Update {
   changed = old_strips.filter(strip => has_changed(strip, scenes))
 
   kept = entries.filter_map(entry => line_for(entry, scenes))
+  prove every entry in entries { line_for(entry, scenes) == kept_line(entry, current) }
+  prove kept == kept_lines(entries, current)
+  prove added == new_scenes
+  prove dropped == without_sheets(typed, current)
+  prove changed == outdated(typed, current)
+  proof each_scene_is_placed_once(entries, current)
   fresh.arrange(kept + added.map(scene => Line.strip(scene)))
   Update {
     board: fresh,

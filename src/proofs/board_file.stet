@@ -15,20 +15,45 @@ proof fn line_reads_back(text: [u8], line: [u8]) {
   if text.size > 0 { line_reads_back(text[text.find_or_end('\n') + 1..], line) }
 }
 
-proof fn entries_read_back(total: Int, scenes: [Scene], table_rows: [ElementRow]) {
-  spec strips = scenes.map(strip_record)
+proof fn entries_read_back(total: Int, lines: [Line], table_rows: [ElementRow]) {
+  spec arranged = line_records(lines)
+  spec strips = schedule.scenes_on(lines).map(strip_record)
   spec rows = table_rows.map(row_record)
 
-  require every scene in scenes { labels.is_label(scene.number) }
+  require every scene in schedule.scenes_on(lines) { labels.is_label(scene.number) }
+  require schedule.has_valid_comments(lines)
   require every row in table_rows { board.is_printable(row) }
 
-  claim with_fields(5, file_of(total, strips, rows)) == strips
-  claim with_fields(4, file_of(total, strips, rows)) == rows
+  claim with_fields(5, file_of(total, arranged, rows)) == strips
+  claim with_fields(4, file_of(total, arranged, rows)) == rows
 
-  prove every strip in strips { is_entry(5, strip) and not is_entry(4, strip) }
+  only_strips_are_entries(lines)
   prove every row in rows { is_entry(4, row) and not is_entry(5, row) }
-  prove with_fields(5, strips) == strips
-  prove with_fields(4, strips) == []
   prove with_fields(4, rows) == rows
   prove with_fields(5, rows) == []
+}
+
+proof fn only_strips_are_entries(lines: [Line]) {
+  require every scene in schedule.scenes_on(lines) { labels.is_label(scene.number) }
+  require schedule.has_valid_comments(lines)
+
+  claim with_fields(5, line_records(lines)) == schedule.scenes_on(lines).map(strip_record)
+  claim with_fields(4, line_records(lines)) == []
+
+  if lines.last() is some(last) {
+    above = lines[..lines.size - 1]
+    only_strips_are_entries(above)
+    prove is_entry(5, line_record(last, above)) == (last is :strip(_))
+    prove not is_entry(4, line_record(last, above))
+  }
+}
+
+proof fn own_comments_read_back() {
+  claim instruction.bytes.parts('\t') == ["# Move these lines into shooting order."]
+  claim strip_columns.bytes.parts('\t') == ["# scene", "color", "setting", "time", "eighths"]
+
+  parts_join("time", '\t', "eighths")
+  parts_join("setting", '\t', "time\teighths")
+  parts_join("color", '\t', "setting\ttime\teighths")
+  parts_join("# scene", '\t', "color\tsetting\ttime\teighths")
 }

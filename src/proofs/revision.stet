@@ -1,0 +1,45 @@
+// Proves that the kept strips and the added ones are each scene once.
+
+part of revision
+
+proof fn each_scene_is_placed_once(entries: [Entry], scenes: [Scene]) {
+  spec added = without_strips(scenes, old_board.strips_on(entries))
+  spec lines = kept_lines(entries, scenes) + added.map(scene => Line.strip(scene))
+
+  require old_board.are_valid(entries), scenes.all_distinct(scene => scene.number)
+
+  claim is_permutation(schedule.scenes_on(lines), scenes)
+  claim schedule.has_valid_comments(lines)
+
+  kept = schedule.scenes_on(kept_lines(entries, scenes))
+  strips_have_their_scenes(added)
+  prove schedule.scenes_on(lines) == kept + added
+  prove every scene in kept + added + scenes {
+    (kept + added).count_of(scene) == scenes.count_of(scene)
+  } by {
+    count_kept(entries, scenes, scene)
+    count_added(scenes, old_board.strips_on(entries), scene)
+  }
+}
+
+proof fn strips_have_their_scenes(scenes: [Scene]) {
+  claim schedule.scenes_on(scenes.map(scene => Line.strip(scene))) == scenes
+}
+
+proof fn count_kept(entries: [Entry], scenes: [Scene], scene: Scene) {
+  spec has_strip = old_board.strips_on(entries).any(strip => strip.number == scene.number)
+
+  require old_board.strips_on(entries).all_distinct(strip => strip.number)
+  require scenes.all_distinct(other => other.number)
+
+  claim schedule.scenes_on(kept_lines(entries, scenes)).count_of(scene)
+    == if has_strip { scenes.count_of(scene) } else { 0 }
+
+  prove scenes.count_of(scene) == if find_scene(scenes, scene.number) == scene { 1 } else { 0 }
+  if entries.size > 0 { count_kept(entries[..entries.size - 1], scenes, scene) }
+}
+
+proof fn count_added(scenes: [Scene], strips: [OldStrip], scene: Scene) {
+  claim without_strips(scenes, strips).count_of(scene)
+    == if strips.any(strip => strip.number == scene.number) { 0 } else { scenes.count_of(scene) }
+}
