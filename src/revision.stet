@@ -57,6 +57,18 @@ spec fn is_outdated(strip: OldStrip, scenes: [Scene]) -> Bool {
     and not board_file.are_details_of(strip.details, scene)
 }
 
+spec fn comment_on_line(line: Line) -> Text? {
+  if line is :comment(text) { text } else { none }
+}
+
+spec fn comment_in_entry(entry: Entry) -> Text? {
+  if entry is :comment(text) { text } else { none }
+}
+
+spec fn numbers_with_sheets(strips: [OldStrip], scenes: [Scene]) -> [Text] {
+  strips.map(strip => strip.number).filter(number => scenes.any(scene => scene.number == number))
+}
+
 // Arranges a new board as the old one's entries were.
 pub fn revise(take fresh: Board, entries: [Entry]) -> Update {
   spec current = (old fresh).strips()
@@ -75,6 +87,14 @@ pub fn revise(take fresh: Board, entries: [Entry]) -> Update {
   claim result.board.total_eighths == (old fresh).total_eighths
   claim result.board.element_table() == (old fresh).element_table()
 
+  // No comment or day break is lost, and only a strip without a sheet leaves the director's order.
+  claim result.board.arrangement().filter_map(comment_on_line)
+    == entries.filter_map(comment_in_entry)
+  claim schedule.breaks_in(result.board.arrangement())
+    == entries.count(entry => entry is :day_break)
+  claim result.board.strips().map(scene => scene.number)
+    == numbers_with_sheets(typed, current) + result.added
+
   scenes = Map.of(fresh.strips(), scene => (scene.number, scene))
   prove current.all_distinct(scene => scene.number)
   prove every number: Text { scenes.get(number) == find_scene(current, number) }
@@ -91,6 +111,8 @@ pub fn revise(take fresh: Board, entries: [Entry]) -> Update {
   prove dropped == without_sheets(typed, current)
   prove changed == outdated(typed, current)
   proof each_scene_is_placed_once(entries, current)
+  proof nothing_is_lost(entries, current)
+  proof strips_have_their_scenes(new_scenes)
   fresh.arrange(kept + added.map(scene => Line.strip(scene)))
   Update {
     board: fresh,

@@ -1,4 +1,5 @@
-// Proves that the kept strips and the added ones are each scene once.
+// Proves that the kept strips and the added ones are each scene once, and that nothing else is
+// lost.
 
 part of revision
 
@@ -23,7 +24,10 @@ proof fn each_scene_is_placed_once(entries: [Entry], scenes: [Scene]) {
 }
 
 proof fn strips_have_their_scenes(scenes: [Scene]) {
-  claim schedule.scenes_on(scenes.map(scene => Line.strip(scene))) == scenes
+  spec lines = scenes.map(scene => Line.strip(scene))
+
+  claim schedule.scenes_on(lines) == scenes
+  claim lines.filter_map(comment_on_line) == [] and schedule.breaks_in(lines) == 0
 }
 
 proof fn count_kept(entries: [Entry], scenes: [Scene], scene: Scene) {
@@ -42,4 +46,15 @@ proof fn count_kept(entries: [Entry], scenes: [Scene], scene: Scene) {
 proof fn count_added(scenes: [Scene], strips: [OldStrip], scene: Scene) {
   claim without_strips(scenes, strips).count_of(scene)
     == if strips.any(strip => strip.number == scene.number) { 0 } else { scenes.count_of(scene) }
+}
+
+proof fn nothing_is_lost(entries: [Entry], scenes: [Scene]) {
+  spec kept = kept_lines(entries, scenes)
+
+  claim kept.filter_map(comment_on_line) == entries.filter_map(comment_in_entry)
+  claim schedule.breaks_in(kept) == entries.count(entry => entry is :day_break)
+  claim schedule.scenes_on(kept).map(scene => scene.number)
+    == numbers_with_sheets(old_board.strips_on(entries), scenes)
+
+  if entries.size > 0 { nothing_is_lost(entries[..entries.size - 1], scenes) }
 }
