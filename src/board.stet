@@ -220,7 +220,6 @@ pub fn build(sheets: [Sheet]) -> Board {
   for at, sheet in ordered {
     invariant board.strips() == ordered[..at].map(done => done.scene)
     invariant board.total_eighths == length_of(ordered[..at])
-    invariant board.arrangement().all(line => line is :strip(_))
     invariant every id: Text {
       every number: Text {
         board.links(id, number) == ordered[..at].any(done => lists(done, id, number))

@@ -194,6 +194,7 @@ fn add_comment(edit text: Text, comment: Str) {
   proved require is_whole_lines(text) and schedule.is_comment(comment)
   claim is_whole_lines(text) and records(text) == records(old text) + [comment.bytes.parts('\t')]
 
+  // A comment has no line break, so it reads back as one line.
   proof line_reads_back(text, comment)
   text.add(comment)
   text.push('\n')

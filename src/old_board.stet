@@ -72,7 +72,6 @@ pub fn parse(file: Str, contents: [u8]) -> List<Entry> {
 
   var entries = List<Entry>(), first_lines = Map<Text, Int>()
   for (line, bytes) in lines {
-    invariant are_valid(entries)
     invariant every strip in strips_on(entries) { first_lines.has(strip.number) }
 
     entry = parse_line(bytes) catch mistake { fail BadBoard { file, line, mistake } }

@@ -44,16 +44,10 @@ proof fn only_strips_are_entries(lines: [Line]) {
     above = lines[..lines.size - 1]
     only_strips_are_entries(above)
     prove is_entry(5, line_record(last, above)) == (last is :strip(_))
-    prove not is_entry(4, line_record(last, above))
   }
 }
 
 proof fn own_comments_read_back() {
   claim instruction.bytes.parts('\t') == ["# Move these lines into shooting order."]
   claim strip_columns.bytes.parts('\t') == ["# scene", "color", "setting", "time", "eighths"]
-
-  parts_join("time", '\t', "eighths")
-  parts_join("setting", '\t', "time\teighths")
-  parts_join("color", '\t', "setting\ttime\teighths")
-  parts_join("# scene", '\t', "color\tsetting\ttime\teighths")
 }

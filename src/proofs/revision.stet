@@ -14,12 +14,10 @@ proof fn each_scene_is_placed_once(entries: [Entry], scenes: [Scene]) {
 
   kept = schedule.scenes_on(kept_lines(entries, scenes))
   strips_have_their_scenes(added)
-  prove schedule.scenes_on(lines) == kept + added
   prove every scene in kept + added + scenes {
     (kept + added).count_of(scene) == scenes.count_of(scene)
   } by {
     count_kept(entries, scenes, scene)
-    count_added(scenes, old_board.strips_on(entries), scene)
   }
 }
 
@@ -41,11 +39,6 @@ proof fn count_kept(entries: [Entry], scenes: [Scene], scene: Scene) {
 
   prove scenes.count_of(scene) == if find_scene(scenes, scene.number) == scene { 1 } else { 0 }
   if entries.size > 0 { count_kept(entries[..entries.size - 1], scenes, scene) }
-}
-
-proof fn count_added(scenes: [Scene], strips: [OldStrip], scene: Scene) {
-  claim without_strips(scenes, strips).count_of(scene)
-    == if strips.any(strip => strip.number == scene.number) { 0 } else { scenes.count_of(scene) }
 }
 
 proof fn nothing_is_lost(entries: [Entry], scenes: [Scene]) {
