@@ -1,5 +1,8 @@
 # Notes
 
+## Open question
+Should a scene take over a strip whose number still has a sheet? Say that 4A has `Was: 4`, and there's a sheet for 4 too. The ticket on renumbering gives 4A the strip and makes no exception, but scene 4 would then lose its place, against rule 11. So for now scene 4 keeps its strip, and 4A is added. The price is that a run of shifted numbers isn't followed: if 3 becomes 4 and 4 becomes 5, strip 4 stays scene 4's, 5 is added and 3 is dropped.
+
 ## Rules that must always hold
 1. A strip's color depends only on interior or exterior and day or night, and each of the four combinations has its own color.
 2. Every scene on a valid sheet is on exactly one strip.
@@ -13,6 +16,8 @@
 10. A line that gives two elements, each with its `=`, never makes a board.
 11. An update keeps the director's strips, day breaks and comments in their order, and loses none except strips whose sheets are gone.
 12. The days' eighths and the unscheduled strips' eighths add up to the board's total.
+13. A valid `Was` line changes nothing on a new or replaced board.
+14. Updating again with the same sheets changes no byte.
 
 ## Other rules
 - Cast, props and vehicles share one set of IDs, so cast member `1` and vehicle `1` conflict.
@@ -26,6 +31,8 @@
 - An update reports a missing heading before any bad line, and `[strips]` if both are missing. It starts at the first `[strips]`, so a second one among the strips is a bad line.
 - A strip's scene number is refused if a sheet's would be, so one with a control character fails the update and isn't dropped. Its other four fields may hold any text.
 - Two strips for one scene fail an update even if that scene has no sheet.
+- A scene that has no strip takes over the one that its `Was` line names, in its place, unless that number still has a sheet. Of several such scenes the first in script order does, and the others are added.
+- A scene that takes over a strip is listed as renumbered, and not as added, nor its old number as dropped. If it's changed too, it's listed under its new number.
 - The lists that an update returns spell scene numbers as the board does, so a dropped `04a` is `4A`.
 - The package's own two comment lines are passed over wherever they are among the strips. One that has been reworded is the director's comment.
 - A day break's digits are 0 to 9, and are never read, so the days are numbered afresh.
