@@ -9,17 +9,18 @@ import ./spelling
 // The most that a sheet's file may hold.
 pub const max_bytes = 1_048_576
 
-// `file` is the sheet's path inside the folder.
+// `file` is the sheet's path inside the folder, and `earlier_number` is from its Was line.
 pub type Sheet {
   pub readonly file: Text,
   pub readonly scene: Scene,
+  pub readonly earlier_number: Text?,
   pub readonly elements: List<Element>,
 }
   // Nothing on a sheet could break a line of the board's file.
   claim labels.is_label(@scene.number) and @elements.all(fits_on_a_line)
 
-// What every sheet has to say exactly once.
-pub type Field = scene | eighths | setting | time
+// What a sheet may say only once. It has to say each of them but `was`.
+pub type Field = scene | eighths | setting | time | was
 
 pub type Mistake =
   | unknown_line
@@ -40,12 +41,13 @@ table hint(field: Field) -> Str {
   :eighths => "a whole number of eighths, such as 11"
   :setting => "INT or EXT"
   :time    => "DAY or NIGHT"
+  :was     => "the scene's earlier number, as one word without , or #"
 }
 
 pub Mistake is Shown {
   fn text(self) -> Text {
     match self {
-      :unknown_line => "expected Scene:, Eighths:, Setting:, Time:, Cast:, Prop: or Vehicle:"
+      :unknown_line => "expected Scene:, Eighths:, Setting:, Time:, Was:, Cast:, Prop: or Vehicle:"
       :control_character => "the line has a control character"
       :missing(field) => "the {field.name} line is missing"
       :repeated(field) => "the sheet already has a line for {field.name}"
@@ -70,6 +72,7 @@ type Draft {
   eighths: Eighths? = none,
   setting: Setting? = none,
   time: Time? = none,
+  earlier_number: Text? = none,
   elements: List<Element> = [],
 }
   claim if @number is some(number) { labels.is_label(number) }
@@ -84,7 +87,7 @@ pub fn parse(file: Str, text: Str) -> Sheet {
   }
 
   scene = draft.scene() catch mistake { fail BadSheet { file, line: none, mistake } }
-  Sheet { file, scene, elements: draft.elements }
+  Sheet { file, scene, earlier_number: draft.earlier_number, elements: draft.elements }
 }
 
 // Unicode's line breaks besides LF. An editor may write one for Shift-Return or a page break.
@@ -136,6 +139,7 @@ fn Draft.add_line(edit self, typed: Str) {
     :eighths => set_once(edit @eighths, field, parse_eighths(value))
     :setting => set_once(edit @setting, field, parse_setting(value))
     :time => set_once(edit @time, field, Time.from_name(value.lower_ascii()))
+    :was => set_once(edit @earlier_number, field, labels.parse(value))
   }
 }
 

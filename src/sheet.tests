@@ -44,11 +44,32 @@ test "a setting can be written in full" {
   expect parse("a.txt", header.replace("INT", exterior)).scene.setting == :exterior
 }
 
-test "each field has to be there exactly once" {
-  field = each(Field.all)
+test "each field but Was has to be there exactly once" {
+  field = each(Field.all.filter(listed => listed is not :was))
   line = header.lines()[Int(field)]
   expect refusal(header.replace(line, "")) == "a.txt: the {field.name} line is missing"
   expect refusal(header + line) == "a.txt:5: the sheet already has a line for {field.name}"
+}
+
+test "a sheet may give its scene's earlier number, spelled as any scene number" {
+  expect parse("a.txt", header).earlier_number is none
+  line = each("Was: 4A", "WAS:004a", " was :\t4\u{200b}A ")
+  sheet = parse("a.txt", each("{line}\n{header}", header + line))
+  expect sheet.earlier_number == "4A"
+  expect sheet.scene == parse("a.txt", header).scene and sheet.elements == []
+}
+
+test "Was takes just what Scene takes" (value: Text) {
+  as_scene = some(parse("a.txt", header.replace("12A", value)).scene.number) catch _ { none }
+  as_earlier = parse("a.txt", "Was: {value}\n{header}").earlier_number catch _ { none }
+  expect as_earlier == as_scene
+}
+
+test "a sheet gives at most one earlier number" {
+  expect refusal(header + "Was: 8, 9")
+    == "a.txt:5: was must be the scene's earlier number, as one word without , or #"
+  expect refusal(header + "Was: 8\nWas: {each(8, 9)}")
+    == "a.txt:6: the sheet already has a line for was"
 }
 
 test "a length is a whole number of eighths" {
@@ -87,7 +108,7 @@ test "an element needs an ID and a name" {
 test "a refusal says what the line should look like" {
   expect refusal("Scene: 1, 2") == "a.txt:1: scene must be one word without , or #, such as 12A"
   expect refusal("Brass key")
-    == "a.txt:1: expected Scene:, Eighths:, Setting:, Time:, Cast:, Prop: or Vehicle:"
+    == "a.txt:1: expected Scene:, Eighths:, Setting:, Time:, Was:, Cast:, Prop: or Vehicle:"
   expect refusal("Cast: Old Tom")
     == "a.txt:1: expected a one-word ID without , or # and a name, as in P4 = Brass key"
 }

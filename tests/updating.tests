@@ -222,6 +222,16 @@ test "the sheets' problems come first" {
   expect update() fails stripboard.Conflict(_)
 }
 
+test "a bad Was line, or a second one, fails at its line" {
+  set_up()
+  (lines, number) =
+    each<(Str, Int)>(("Was:", 6), ("Was: 8, 9", 6), ("Was: scene 8", 6), ("Was: 8\nWas: 8", 7))
+
+  put_sheet("4", "INT", "NIGHT", 5, "Prop: P1 = Key\n{lines}")
+  expect refusal().starts_with("4.txt:{number}: ")
+  expect update() fails stripboard.BadSheet { file: "4.txt", .. }
+}
+
 test "whatever fails, an update leaves the director's board or the updated one" {
   set_up()
   is_saved = simulate(() => has_no_news(update())) catch io.Error(_) { false }
