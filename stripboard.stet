@@ -13,6 +13,7 @@ import ./src/element
 import ./src/folder
 import ./src/old_board
 import ./src/recognize
+import ./src/renumbering
 import ./src/revision
 import ./src/scene
 import ./src/schedule
@@ -154,12 +155,15 @@ pub fn write(
 }
 
 pub type Update = revision.Update
+pub type Renumbering = renumbering.Renumbering
 pub type BadBoard = old_board.BadBoard
 pub type BoardMistake = old_board.BoardMistake
 pub type Repeat = old_board.Repeat
 
 // Brings the board in the file `name` up to date with the sheets, keeping the director's order, day
-// breaks and comments. Returns it with the scenes that were added, dropped and changed.
+// breaks and comments. Returns it with the scenes that were added, dropped, changed and
+// renumbered. A scene without a strip takes over the one that its sheet's Was line names, unless
+// that number still has a sheet.
 //
 // A free name or an empty file gets a new board, and any other file that isn't a board fails with
 // NotABoard. A board whose lines can't be understood fails with BadBoard, and stays as it was. The

@@ -9,13 +9,15 @@ import ./schedule { Day, Line }
 import ./sheet { Sheet }
 
 // Each scene is one strip. `scenes` stays in script order, which the table follows, however the
-// director arranges `lines`.
+// director arranges `lines`. `earlier_numbers` is what the sheets' Was lines say, by scene number,
+// and only an update looks at it.
 pub type Board {
   scenes: IdMap<Scene> = IdMap.new(),
   elements: NamedIdMap<Text, Element> = NamedIdMap.new(),
   uses: ManyToMany<Element, Scene, ()> = ManyToMany.new(),
   lines: List<Line> = [],
   shooting_order: List<Scene> = [],
+  earlier_numbers: Map<Text, Text?> = Map(),
   pub readonly total_eighths: Eighths = 0,
 }
   claim @total_eighths == @scenes.values.sum(scene => scene.eighths)
@@ -92,6 +94,9 @@ pub proof fn days_add_up(board: Board) {
 
 // Returns the strips, day breaks and comments, in the file's order.
 internal fn Board.arrangement(self) -> [Line] { @lines }
+
+// Returns the earlier number that this scene's sheet gives, if it gives one.
+internal fn Board.earlier_number(self, number: Str) -> Text? { try @earlier_numbers.get(number) }
 
 // Puts the strips in another order, with any day breaks and comments among them.
 internal fn Board.arrange(edit self, take lines: List<Line>) {
@@ -216,7 +221,8 @@ pub fn build(sheets: [Sheet]) -> Board {
 
   ordered = sheets.sorted_by(sheet => labels.script_key(sheet.scene.number))
   proof permutation_distinct(ordered, sheets, sheet => sheet.scene.number)
-  var board = Board {}
+  earlier_numbers = Map.of(sheets, sheet => (sheet.scene.number, sheet.earlier_number))
+  var board = Board { earlier_numbers }
   for at, sheet in ordered {
     invariant board.strips() == ordered[..at].map(done => done.scene)
     invariant board.total_eighths == length_of(ordered[..at])

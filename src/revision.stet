@@ -5,18 +5,21 @@ part proofs/revision
 import ./board { Board }
 import ./board_file
 import ./old_board { Entry, OldStrip }
+import ./renumbering { Renumbering }
 import ./scene { Scene }
 import ./schedule { Line }
 
 // An updated board, and the numbers of the scenes to tell the crew about.
 pub data Update {
   board: Board,
-  // The scenes that had no strip, in script order.
+  // The scenes that had no strip and took none over, in script order.
   added: List<Text>,
-  // The strips that have no sheet, in the old board's order.
+  // The strips that have no sheet and weren't taken over, in the old board's order.
   dropped: List<Text>,
   // The kept strips whose other four fields weren't as they're now written, in the board's order.
   changed: List<Text>,
+  // The strips that were taken over, in the board's order. `changed` has their new numbers.
+  renumbered: List<Renumbering>,
 }
 
 spec fn find_scene(scenes: [Scene], number: Text) -> Scene? {
@@ -70,9 +73,9 @@ spec fn numbers_with_sheets(strips: [OldStrip], scenes: [Scene]) -> [Text] {
 }
 
 // Arranges a new board as the old one's entries were.
-pub fn revise(take fresh: Board, entries: [Entry]) -> Update {
+pub fn revise(take fresh: Board, take entries: List<Entry>) -> Update {
   spec current = (old fresh).strips()
-  spec typed = old_board.strips_on(entries)
+  spec typed = old_board.strips_on(old entries)
   spec new_scenes = without_strips(current, typed)
 
   proved require old_board.are_valid(entries)
@@ -94,6 +97,9 @@ pub fn revise(take fresh: Board, entries: [Entry]) -> Update {
     == entries.count(entry => entry is :day_break)
   claim result.board.strips().map(scene => scene.number)
     == numbers_with_sheets(typed, current) + result.added
+
+  // From here on, a strip that was taken over counts as its new scene's own.
+  renumbered = renumbering.apply(edit entries, fresh)
 
   scenes = Map.of(fresh.strips(), scene => (scene.number, scene))
   prove current.all_distinct(scene => scene.number)
@@ -119,6 +125,7 @@ pub fn revise(take fresh: Board, entries: [Entry]) -> Update {
     added: added.map(scene => scene.number),
     dropped: dropped.map(strip => strip.number),
     changed: changed.map(strip => strip.number),
+    renumbered,
   }
 }
 

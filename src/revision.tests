@@ -54,4 +54,5 @@ test "whatever a scene's number or a comment holds, updating again changes nothi
   again = revise(fresh, old_board.parse("board", once))
   expect board_file.render(again.board) == once
   expect again.added == [] and again.dropped == [] and again.changed == []
+  expect again.renumbered == []
 }

@@ -85,7 +85,7 @@ fn saved(name: Str = path) -> Text { fake_folder().readable.read_text(name) }
 fn numbers(scenes: [Scene]) -> List<Text> { scenes.map(scene => scene.number) }
 
 fn has_no_news(result: Update) -> Bool {
-  result.added.is_empty() and result.dropped.is_empty() and result.changed.is_empty()
+  result.added == [] and result.dropped == [] and result.changed == [] and result.renumbered == []
 }
 
 // Returns the message that an update fails with, having checked that it changed nothing.
@@ -281,4 +281,131 @@ test "an update doesn't overwrite a file that takes a free name during the call"
   )
 
   expect saved(if is_moved { ".free" } else { path }) == "Call the caterer"
+}
+
+fn renumberings(result: Update) -> List<Text> {
+  result.renumbered.map(strip => "{strip.old_number} to {strip.new_number}")
+}
+
+// Changes scene 4's sheet to scene 1A's, with this line added.
+fn move_scene_4(line: Str = "Was: 4") {
+  io.remove("4.txt")
+  put_sheet("1A", "INT", "NIGHT", 5, "Prop: P1 = Key\n{line}")
+}
+
+fn expect_second_update_to_change_nothing() {
+  before = saved()
+  expect has_no_news(update()) and saved() == before
+}
+
+test "a renumbered scene keeps its place and its day" {
+  set_up(updated_board())
+  move_scene_4()
+  result = update()
+  expect saved() == updated_board().replace("\n4\tblue", "\n1A\tblue").replace("Key\t4", "Key\t1A")
+  expect numbers(result.board.days()[1].scenes) == ["1A"]
+  expect renumberings(result) == ["4 to 1A"]
+  expect result.added == [] and result.dropped == [] and result.changed == []
+  expect_second_update_to_change_nothing()
+}
+
+test "renumbered strips are listed in the board's order, and as changed by their new numbers" {
+  set_up(updated_board())
+  io.remove("2.txt")
+  io.remove("3.txt")
+  put_sheet("5", "INT", "NIGHT", 7, "{mara}\nWAS: 002")
+  put_sheet("6", "EXT", "NIGHT", 18, "{mara}\nWas: 3")
+  result = update()
+  lines: List<Text> = [
+    "# Harbor",
+    "6\tgreen\tEXT\tNIGHT\t18",
+    "5\tblue\tINT\tNIGHT\t7",
+    "end of day\t1\t25",
+    "4\tblue\tINT\tNIGHT\t5",
+    "end of day\t2\t5",
+    "1\twhite\tINT\tDAY\t11",
+  ]
+  expect saved() == file_of(lines, 41, ["1\tcast\tMara\t1, 5, 6", rows[1]])
+  expect renumberings(result) == ["3 to 6", "2 to 5"]
+  expect result.added == [] and result.dropped == [] and result.changed == ["5"]
+  expect_second_update_to_change_nothing()
+}
+
+// Returns the updated board's lines up to its first day break, and then these.
+fn after_first_day(lines: [Text]) -> List<Text> {
+  directors_lines[..3] + ["end of day\t1\t21"] + lines
+}
+
+test "of several scenes that could take over a strip, the first in script order does" {
+  set_up(updated_board())
+  io.remove("4.txt")
+  put_sheet("4B", "INT", "NIGHT", 2, "Was: 4")
+  put_sheet("4A", "INT", "NIGHT", 4, "Was: 4")
+  io.rename("4A.txt", each<Path>("0.txt", "z.txt"))
+  result = update()
+  lines = after_first_day([
+    "4A\tblue\tINT\tNIGHT\t4",
+    "end of day\t2\t4",
+    "1\twhite\tINT\tDAY\t11",
+    "4B\tblue\tINT\tNIGHT\t2",
+  ])
+
+  expect saved() == file_of(lines, 38, rows[..1])
+  expect renumberings(result) == ["4 to 4A"]
+  expect result.added == ["4B"] and result.dropped == [] and result.changed == ["4A"]
+  expect_second_update_to_change_nothing()
+}
+
+test "Was has no effect if the scene has a strip, or its earlier number has none" {
+  set_up(updated_board())
+  io.remove("4.txt")
+  put_sheet("1", "INT", "DAY", 11, "{mara}\nWas: 4")
+  put_sheet("7", "EXT", "DAY", 2, "Was: {each(99, 7)}")
+  result = update()
+  lines = after_first_day(["end of day\t2\t0", "1\twhite\tINT\tDAY\t11", "7\tyellow\tEXT\tDAY\t2"])
+  expect saved() == file_of(lines, 34, rows[..1])
+  expect result.added == ["7"] and result.dropped == ["4"]
+  expect result.changed == [] and result.renumbered == []
+  expect_second_update_to_change_nothing()
+}
+
+test "a scene that still has a sheet doesn't lose its strip to another" {
+  set_up(updated_board())
+  put_sheet("1A", "INT", "NIGHT", 2, "Was: 4")
+
+  // It's kept even if its own sheet says that it had another number.
+  put_sheet("4", "INT", "NIGHT", 5, "Prop: P1 = Key\n{each("", "Was: 3", "Was: 4")}")
+  result = update()
+  lines = after_first_day([
+    "4\tblue\tINT\tNIGHT\t5",
+    "end of day\t2\t5",
+    "1\twhite\tINT\tDAY\t11",
+    "1A\tblue\tINT\tNIGHT\t2",
+  ])
+
+  expect saved() == file_of(lines, 39)
+  expect result.added == ["1A"] and result.dropped == []
+  expect result.changed == [] and result.renumbered == []
+  expect_second_update_to_change_nothing()
+}
+
+test "a comment that names a renumbered scene keeps its text" {
+  comment = each("# Shoot 4 first", "# 4\tblue\tINT\tNIGHT\t5")
+  set_up(directors_board([(7, comment)]))
+  move_scene_4()
+  expect renumberings(update()) == ["4 to 1A"] and saved().lines()[6] == comment
+}
+
+test "Was changes nothing on a new or replaced board" {
+  set_up(updated_board())
+  move_scene_4("")
+  without = stripboard.write(fake_folder().readable, fake_folder(), ".without")
+  put_sheet("1A", "INT", "NIGHT", 5, "Prop: P1 = Key\nWas: 4")
+  replaced = stripboard.write(fake_folder().readable, fake_folder(), path, :replace)
+  expect numbers(replaced.strips()) == ["1", "1A", "2", "3"]
+  expect replaced.strips() == without.strips() and saved() == saved(".without")
+
+  result = update("free")
+  expect saved("free") == saved(".without")
+  expect result.added == ["1", "1A", "2", "3"] and result.renumbered == []
 }
