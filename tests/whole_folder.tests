@@ -28,8 +28,11 @@ table Look       | setting: Str | time: Str | color: Str {
 
 data Line { need: Need, is_in_capitals: Bool }
 
+// A number on a strip or a Was line, which may have no sheet.
+type SceneNumber = Int where 0 <= it <= 11
+
 // Scene n is the nth plan. Its file is placed at random, so the folder's order isn't the script's.
-data Plan { place: u8, eighths: u32, look: Look, lines: List<Line> }
+data Plan { place: u8, eighths: u32, look: Look, lines: List<Line>, was: SceneNumber? = none }
 
 fn Line.spelling(self) -> Text {
   if @is_in_capitals { @need.called.upper_ascii() } else { @need.called }
@@ -42,6 +45,7 @@ fn put_sheets(plans: [Plan]) {
       text.add("{line.need.category}: {line.need.id} = {line.spelling()}\n")
     }
 
+    if plan.was is some(earlier) { text.add("Was: {earlier}\n") }
     text.add("Time: {plan.look.time}")
     Fs.write_file("{plan.place}/{number}.txt", text)
   }
@@ -92,8 +96,7 @@ test "the file is what the sheets say, for a feature film with crowded sheets" {
   expect saved_file(plans) == expected_file(plans)
 }
 
-// What a director may leave between the headings. A strip's number may have no sheet.
-type SceneNumber = Int where 0 <= it <= 11
+// What a director may leave between the headings.
 data TypedStrip { number: SceneNumber, has_zero: Bool, is_stale: Bool }
 type Typed = strip(TypedStrip) | day_break(u8) | comment(u8) | blank
 
@@ -101,13 +104,16 @@ fn details_of(plan: Plan) -> Text {
   "{plan.look.color}\t{plan.look.setting}\t{plan.look.time}\t{plan.eighths}"
 }
 
+// Unless it's stale, a strip matches its own sheet, or else the last one that was that scene.
+fn TypedStrip.details(self, plans: [Plan]) -> Text {
+  source = plans.get(@number) else plans.last_where(plan => plan.was == @number)
+  current = source.map(plan => details_of(plan)) else "a\tb\tc\td"
+  current + if @is_stale { "1" } else { "" }
+}
+
 fn Typed.text(self, plans: [Plan]) -> Text {
   match self {
-    :strip(strip) => {
-      current = plans.get(strip.number).map(plan => details_of(plan)) else "a\tb\tc\td"
-      "{if strip.has_zero { "0" } else { "" }}{strip.number}\t{current}"
-        + if strip.is_stale { "1" } else { "" }
-    }
+    :strip(strip) => "{if strip.has_zero { "0" } else { "" }}{strip.number}\t{strip.details(plans)}"
     :day_break(digits) => "End of Day {digits}"
     :comment(n) => "#{"\tx".repeat(n % 6)} {n}"
     :blank => " \t"
@@ -125,18 +131,41 @@ data Outcome {
   added: List<Text> = [],
   dropped: List<Text> = [],
   changed: List<Text> = [],
+  renumbered: List<stripboard.Renumbering> = [],
+}
+
+// Returns the scene that gets the strip with this number: its own, or else the first that has no
+// strip and was that scene.
+fn scene_for(strip: Int, plans: [Plan], typed: [Typed]) -> Int? {
+  if strip < plans.size { return strip }
+  for number, plan in plans {
+    if plan.was == strip and not typed.any(line => line.number() == number) { return number }
+  }
+
+  none
 }
 
 fn expected_update(plans: [Plan], typed: [Typed]) -> Outcome {
-  var outcome = Outcome {}, eighths = 0
+  var outcome = Outcome {}, eighths = 0, placed = Set<Int>()
   for line in typed {
     match line {
-      :strip(strip) if strip.number >= plans.size => outcome.dropped.push("{strip.number}")
       :strip(strip) => {
-        outcome.lines.push("{strip.number}\t{details_of(plans[strip.number])}")
-        outcome.unscheduled.push("{strip.number}")
-        eighths += plans[strip.number].eighths
-        if strip.is_stale { outcome.changed.push("{strip.number}") }
+        number = scene_for(strip.number, plans, typed) else {
+          outcome.dropped.push("{strip.number}")
+          continue
+        }
+
+        placed.add(number)
+        outcome.lines.push("{number}\t{details_of(plans[number])}")
+        outcome.unscheduled.push("{number}")
+        eighths += plans[number].eighths
+        if strip.details(plans) != details_of(plans[number]) { outcome.changed.push("{number}") }
+        if number != strip.number {
+          outcome.renumbered.push(stripboard.Renumbering {
+            old_number: "{strip.number}",
+            new_number: "{number}",
+          })
+        }
       }
       :day_break(_) => {
         outcome.days.push((replace(edit outcome.unscheduled, []), eighths))
@@ -149,7 +178,7 @@ fn expected_update(plans: [Plan], typed: [Typed]) -> Outcome {
   }
 
   for number, plan in plans {
-    if typed.any(line => line.number() == number) { continue }
+    if placed.has(number) { continue }
     outcome.lines.push("{number}\t{details_of(plan)}")
     outcome.unscheduled.push("{number}")
     outcome.added.push("{number}")
@@ -164,12 +193,7 @@ fn file_with(plans: [Plan], lines: [Text]) -> Text {
   (new_lines[..6] + lines + new_lines[6 + plans.size..]).join("\n") + "\n"
 }
 
-test "an update is what the sheets and the director say" (
-  first: Plan,
-  others: List<Plan>,
-  drawn: List<Typed>,
-) {
-  plans = [first] + others
+fn check_update(plans: [Plan], drawn: [Typed]) {
   put_sheets(plans)
   var typed = List<Typed>()
   for line in drawn {
@@ -185,9 +209,39 @@ test "an update is what the sheets and the director say" (
     == expected.days
   expect result.board.unscheduled().map(scene => scene.number) == expected.unscheduled
   expect result.added == expected.added and result.dropped == expected.dropped
-  expect result.changed == expected.changed
+  expect result.changed == expected.changed and result.renumbered == expected.renumbered
 
   again = stripboard.update(fake_folder().readable, fake_folder(), "board")
   expect fake_folder().readable.read_text("board") == file_with(plans, expected.lines)
   expect again.added == [] and again.dropped == [] and again.changed == []
+  expect again.renumbered == []
+}
+
+test "an update is what the sheets and the director say" (
+  first: Plan,
+  others: List<Plan>,
+  drawn: List<Typed>,
+) {
+  check_update([first] + others, drawn)
+}
+
+// Drawn sheets seldom compete for a strip, so this tries each way that three sheets can.
+test "an update is what they say, whichever strips there are and whichever the sheets name" {
+  plans = List.filled_by(3, n => Plan {
+    place: u8(3 - n),
+    eighths: u32(n),
+    look: Look.all[n],
+    lines: [],
+    was: each<SceneNumber?>(none, 0, 3, 4),
+  })
+
+  var typed = List<Typed>()
+  for number in [4, 0, 3, 1] {
+    if each(true, false) {
+      typed.push(:strip(TypedStrip { number, has_zero: false, is_stale: false }))
+      typed.push(:day_break(0))
+    }
+  }
+
+  check_update(plans, typed)
 }
