@@ -199,6 +199,12 @@ pub fn build(sheets: [Sheet]) -> Board {
     }
   }
 
+  claim if succeeds {
+    every sheet in sheets {
+      result.earlier_number(sheet.scene.number) == sheet.earlier_number
+    }
+  }
+
   // The board links an element to just the scenes whose sheets list it.
   claim if succeeds {
     every id: Text {

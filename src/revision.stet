@@ -72,18 +72,25 @@ spec fn numbers_with_sheets(strips: [OldStrip], scenes: [Scene]) -> [Text] {
   strips.map(strip => strip.number).filter(number => scenes.any(scene => scene.number == number))
 }
 
+// True of every line but the strip of a scene that had none under its own number.
+spec fn was_there(line: Line, strips: [OldStrip]) -> Bool {
+  if line is :strip(scene) { strips.any(strip => strip.number == scene.number) } else { true }
+}
+
 // Arranges a new board as the old one's entries were.
 pub fn revise(take fresh: Board, take entries: List<Entry>) -> Update {
   spec current = (old fresh).strips()
-  spec typed = old_board.strips_on(old entries)
+  spec handed_over = renumbering.with_new_numbers(old entries, old fresh)
+  spec typed = old_board.strips_on(handed_over)
   spec new_scenes = without_strips(current, typed)
 
   proved require old_board.are_valid(entries)
   claim result.board.arrangement()
-    == kept_lines(entries, current) + new_scenes.map(scene => Line.strip(scene))
+    == kept_lines(handed_over, current) + new_scenes.map(scene => Line.strip(scene))
   claim result.added == new_scenes.map(scene => scene.number)
   claim result.dropped == without_sheets(typed, current).map(strip => strip.number)
   claim result.changed == outdated(typed, current).map(strip => strip.number)
+  claim result.renumbered == renumbering.takeovers(old entries, old fresh)
 
   // Whatever the director typed, no scene is lost, doubled or altered, and neither is the table.
   claim is_permutation(result.board.strips(), current)
@@ -92,11 +99,16 @@ pub fn revise(take fresh: Board, take entries: List<Entry>) -> Update {
 
   // No comment or day break is lost, and only a strip without a sheet leaves the director's order.
   claim result.board.arrangement().filter_map(comment_on_line)
-    == entries.filter_map(comment_in_entry)
+    == (old entries).filter_map(comment_in_entry)
   claim schedule.breaks_in(result.board.arrangement())
-    == entries.count(entry => entry is :day_break)
+    == (old entries).count(entry => entry is :day_break)
   claim result.board.strips().map(scene => scene.number)
     == numbers_with_sheets(typed, current) + result.added
+
+  // Whatever the Was lines say, a scene that had a strip keeps its place among the others, and its
+  // day.
+  claim result.board.arrangement().filter(line => was_there(line, old_board.strips_on(old entries)))
+    == kept_lines(old entries, current)
 
   // From here on, a strip that was taken over counts as its new scene's own.
   renumbered = renumbering.apply(edit entries, fresh)
@@ -113,12 +125,19 @@ pub fn revise(take fresh: Board, take entries: List<Entry>) -> Update {
   kept = entries.filter_map(entry => line_for(entry, scenes))
   prove every entry in entries { line_for(entry, scenes) == kept_line(entry, current) }
   prove kept == kept_lines(entries, current)
+  prove old_strips == typed
+  prove every number: Text {
+    old_numbers.has(number) == typed.any(strip => strip.number == number)
+  }
+
   prove added == new_scenes
   prove dropped == without_sheets(typed, current)
   prove changed == outdated(typed, current)
   proof each_scene_is_placed_once(entries, current)
   proof nothing_is_lost(entries, current)
+  proof no_scene_is_displaced(old entries, old_board.strips_on(old entries), fresh)
   proof strips_have_their_scenes(new_scenes)
+  proof added_scenes_were_not_there(old entries, fresh)
   fresh.arrange(kept + added.map(scene => Line.strip(scene)))
   Update {
     board: fresh,

@@ -51,3 +51,32 @@ proof fn nothing_is_lost(entries: [Entry], scenes: [Scene]) {
 
   if entries.size > 0 { nothing_is_lost(entries[..entries.size - 1], scenes) }
 }
+
+proof fn no_scene_is_displaced(entries: [Entry], strips: [OldStrip], fresh: Board) {
+  spec handed_over = entries.map(entry => renumbering.with_new_number(entry, strips, fresh))
+
+  require every entry in entries {
+    if entry is :strip(strip) { strips.has(strip) }
+  }
+
+  claim handed_over.filter_map(comment_in_entry) == entries.filter_map(comment_in_entry)
+  claim handed_over.count(entry => entry is :day_break)
+    == entries.count(entry => entry is :day_break)
+  claim kept_lines(handed_over, fresh.strips()).filter(line => was_there(line, strips))
+    == kept_lines(entries, fresh.strips())
+
+  if entries.size > 0 {
+    no_scene_is_displaced(entries[..entries.size - 1], strips, fresh)
+  }
+}
+
+proof fn added_scenes_were_not_there(entries: [Entry], fresh: Board) {
+  spec strips = old_board.strips_on(entries)
+  spec typed = old_board.strips_on(renumbering.with_new_numbers(entries, fresh))
+  spec lines = without_strips(fresh.strips(), typed).map(scene => Line.strip(scene))
+
+  claim lines.filter(line => was_there(line, strips)) == []
+
+  renumbering.strips_keep_their_order(entries, strips, fresh)
+  prove every line in lines { not was_there(line, strips) }
+}

@@ -1,0 +1,29 @@
+// Proves that no scene has two strips after the renumbering.
+
+part of renumbering
+
+proof fn no_scene_gets_two_strips(entries: [Entry], fresh: Board) {
+  require old_board.are_valid(entries)
+  claim old_board.are_valid(with_new_numbers(entries, fresh))
+
+  strips = old_board.strips_on(entries)
+  strips_keep_their_order(entries, strips, fresh)
+  prove every a in strips {
+    every b in strips {
+      if a.number != b.number {
+        handed_over(a, strips, fresh).number != handed_over(b, strips, fresh).number
+      }
+    }
+  }
+
+  prove strips.map(strip => handed_over(strip, strips, fresh)).all_distinct(strip => strip.number)
+}
+
+pub proof fn strips_keep_their_order(entries: [Entry], strips: [OldStrip], fresh: Board) {
+  claim old_board.strips_on(entries.map(entry => with_new_number(entry, strips, fresh)))
+    == old_board.strips_on(entries).map(strip => handed_over(strip, strips, fresh))
+
+  if entries.size > 0 {
+    strips_keep_their_order(entries[..entries.size - 1], strips, fresh)
+  }
+}
