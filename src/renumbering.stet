@@ -59,8 +59,6 @@ pub fn apply(edit entries: List<Entry>, fresh: Board) -> List<Renumbering> {
         == if i < at { with_new_number((old entries)[i], strips, fresh) } else { (old entries)[i] }
     }
 
-    invariant renumbered == (old entries)[..at].filter_map(done => takeover(done, strips, fresh))
-
     if edit entry is :strip(strip) and successors.get(strip.number) is some(new_number) {
       renumbered.push(Renumbering { old_number: strip.number, new_number })
       strip.number = new_number

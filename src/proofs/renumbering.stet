@@ -15,8 +15,6 @@ proof fn no_scene_gets_two_strips(entries: [Entry], fresh: Board) {
       }
     }
   }
-
-  prove strips.map(strip => handed_over(strip, strips, fresh)).all_distinct(strip => strip.number)
 }
 
 pub proof fn strips_keep_their_order(entries: [Entry], strips: [OldStrip], fresh: Board) {

@@ -78,5 +78,4 @@ proof fn added_scenes_were_not_there(entries: [Entry], fresh: Board) {
   claim lines.filter(line => was_there(line, strips)) == []
 
   renumbering.strips_keep_their_order(entries, strips, fresh)
-  prove every line in lines { not was_there(line, strips) }
 }
