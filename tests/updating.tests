@@ -283,6 +283,21 @@ test "an update doesn't overwrite a file that takes a free name during the call"
   expect saved(if is_moved { ".free" } else { path }) == "Call the caterer"
 }
 
+// Opens the board as an editor does to save it, which empties it.
+fn open_in_editor() -> io.File {
+  file = io.open_to_write(path)
+  file.resize(0)
+  file
+}
+
+test "an update refuses the board while an editor has emptied it to save it" {
+  set_up(updated_board())
+  file = open_in_editor()
+  expect refusal().starts_with("{path} isn't a board")
+  file.add(updated_board())
+  expect saved() == updated_board()
+}
+
 fn renumberings(result: Update) -> List<Text> {
   result.renumbered.map(strip => "{strip.old_number} to {strip.new_number}")
 }
