@@ -192,7 +192,8 @@ pub fn update(sheets: grants.Readable, output: grants.Writable, name: Str) -> Up
     }
   }
 
-  // It revises the board that the sheets make, by all that was in the old one.
+  // It revises the board that the sheets make, by all that was in the old one. Only a free name
+  // starts from nothing.
   claim before revision.revise(made, entries) {
     any from_folder(_) returned given { identical(given, made) }
       and if recognize.occupant returned :board {
@@ -200,11 +201,11 @@ pub fn update(sheets: grants.Readable, output: grants.Writable, name: Str) -> Up
           old_board.parse(name, contents) returned entries
         }
       } else {
-        entries.is_empty()
+        recognize.occupant returned :nothing and entries.is_empty()
       }
   }
 
-  // It saves that revision once, and returns it. It only overwrites a board or an empty file.
+  // It saves that revision once, and returns it. It only overwrites a board.
   claim before grants.Writable.save_new(target, saved_name, data) {
     identical(target, output)
       and saved_name == name
@@ -212,7 +213,7 @@ pub fn update(sheets: grants.Readable, output: grants.Writable, name: Str) -> Up
   }
 
   claim before grants.Writable.save(target, saved_name, data) {
-    was_found_replaceable(output.readable, name)
+    was_found_a_board(output.readable, name)
       and identical(target, output)
       and saved_name == name
       and any revision.revise(_, _) returned made { data == board_file.render(made.board).bytes }
@@ -256,11 +257,14 @@ pub fn update(sheets: grants.Readable, output: grants.Writable, name: Str) -> Up
   revised
 }
 
+// True if the latest look was at this file, and found a board.
+spec fn was_found_a_board(place: grants.Readable, file: Str) -> Bool {
+  last recognize.is_board(source, name) returned true and identical(source, place) and name == file
+}
+
 // True if the latest look was at this file, and found a board or nothing in it.
 spec fn was_found_replaceable(place: grants.Readable, file: Str) -> Bool {
-  (last recognize.is_board(source, name) returned true
-      and identical(source, place)
-      and name == file)
+  was_found_a_board(place, file)
     or (last grants.Readable.read_bytes_at(source, name, at, size) returned start
       and identical(source, place)
       and name == file

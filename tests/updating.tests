@@ -298,6 +298,41 @@ test "an update refuses the board while an editor has emptied it to save it" {
   expect saved() == updated_board()
 }
 
+test "however much of the board an editor has written, an update leaves the schedule" {
+  text = updated_board()
+  set_up(text)
+  for written in 0..=text.size {
+    file = open_in_editor()
+    file.add(text[..written])
+    _ = has_no_news(update()) catch stripboard.NotABoard(_) | BadBoard(_) { false }
+    file.add(text[written..])
+    expect saved() == text
+  }
+}
+
+test "whenever an editor saves the board during an update, the schedule is kept" {
+  text = updated_board()
+  set_up(text)
+  began = Clock.monotonic()
+  _ = update()
+  length = Clock.monotonic() - began
+
+  (delay, pause) = (length * each(0..=30) / 30, each(length / 10, length))
+  written = each(0, text.size / 2, text.size - 5)
+  _ = tasks.all(
+    () => has_no_news(update()) catch stripboard.NotABoard(_) | BadBoard(_) { false },
+    () => {
+      _ = tasks.sleep(delay)
+      file = open_in_editor()
+      file.add(text[..written])
+      _ = tasks.sleep(pause)
+      file.add(text[written..])
+    },
+  )
+
+  expect saved() == text
+}
+
 fn renumberings(result: Update) -> List<Text> {
   result.renumbered.map(strip => "{strip.old_number} to {strip.new_number}")
 }
