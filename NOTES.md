@@ -9,7 +9,7 @@ Should a scene take over a strip whose number still has a sheet? Say that 4A has
 3. The board's total length in eighths is the sum of the sheets' lengths.
 4. Every element in the table links to at least one scene that's on the board.
 5. If two sheets give one ID to different elements, or one element two IDs, nothing is written and both sheets are named.
-6. No call overwrites a file, unless it was asked to replace or update, and found a board or an empty file there.
+6. No call overwrites a file, unless it was asked to replace and found a board or an empty file there, or was asked to update and found a board.
 7. Every file in the folder is hidden, is a board, is read as a sheet, or fails the call.
 8. The saved file says just what the board does, and that's the board which the caller gets.
 9. Each element on a sheet has one row in the table, which lists each of its scenes once.

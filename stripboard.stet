@@ -70,12 +70,12 @@ pub fn from_folder(sheets: grants.Readable) -> Board
 // What to do if something already has the board's name. It may hold the director's order.
 pub type IfExists = refuse | replace
 
-// A call was asked to replace or update a file that is neither a board nor empty, and left it as it
-// was.
+// A call was asked to update a file that isn't a board, or to replace one that isn't empty either,
+// and left it as it was.
 pub data NotABoard { file: Text }
 
 pub NotABoard is Shown {
-  fn text(self) -> Text { "{@file} isn't a board, so it wasn't replaced" }
+  fn text(self) -> Text { "{@file} isn't a board, so it wasn't replaced or updated" }
 }
 
 // Saves the board that the sheets make as the file `name` in `output`, and returns it.
@@ -165,9 +165,9 @@ pub type Repeat = old_board.Repeat
 // renumbered. A scene without a strip takes over the one that its sheet's Was line names, unless
 // that number still has a sheet.
 //
-// A free name or an empty file gets a new board, and any other file that isn't a board fails with
-// NotABoard. A board whose lines can't be understood fails with BadBoard, and stays as it was. The
-// file isn't locked, so an edit that's saved during the call may be lost.
+// A free name gets a new board. A file that isn't a board fails with NotABoard, even if it's empty.
+// A board whose lines can't be understood fails with BadBoard, and stays as it was. The file isn't
+// locked, so an edit that's saved during the call may be lost.
 pub fn update(sheets: grants.Readable, output: grants.Writable, name: Str) -> Update
     fails Conflict | BadSheet | NoSheets | TooLong | NotABoard | BadBoard | io.Error uses files {
   // Besides the sheets, it only reads the file that it was asked to update, and only a board whole.
@@ -233,6 +233,7 @@ pub fn update(sheets: grants.Readable, output: grants.Writable, name: Str) -> Up
   claim fails
     == (from_folder failed _
       or recognize.occupant failed _
+      or recognize.occupant returned :empty_file
       or recognize.occupant returned :other_file
       or grants.Readable.read failed _
       or old_board.parse failed _
@@ -245,10 +246,11 @@ pub fn update(sheets: grants.Readable, output: grants.Writable, name: Str) -> Up
   fresh = from_folder(sheets)
   occupant = recognize.occupant(output.readable, name)
   entries = match occupant {
-    :nothing | :empty_file => List<old_board.Entry>()
+    :nothing => List<old_board.Entry>()
     // It's read in one call, since pieces could come from two boards if another caller saved one.
     :board => old_board.parse(name, output.readable.read(name))
-    :other_file => fail NotABoard { file: name }
+    // An empty file may be a board that an editor is in the middle of saving.
+    :empty_file | :other_file => fail NotABoard { file: name }
   }
 
   revised = revision.revise(fresh, entries)

@@ -355,7 +355,7 @@ test "replacing destroys neither a sheet nor someone's notes" {
   Fs.write_file("notes.txt", "Call the caterer")
   before = copy Fs.files
   name = each("1.txt", "notes.txt")
-  expect refusal_to_replace(name) == "{name} isn't a board, so it wasn't replaced"
+  expect refusal_to_replace(name) == "{name} isn't a board, so it wasn't replaced or updated"
   expect Fs.files == before
 }
 

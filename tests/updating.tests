@@ -195,22 +195,21 @@ test "a board that's cut off fails the update" {
   expect update() fails BadBoard { line: none, mistake: :no_elements_heading, .. }
 }
 
-test "a free name or an empty file gets a new board" {
-  set_up("")
-  name = each(path, "free")
-  result = update(name)
-  expect saved(name) == new_board()
+test "a free name gets a new board" {
+  set_up()
+  result = update("free")
+  expect saved("free") == new_board()
   expect result.board.days().is_empty() and numbers(result.board.unscheduled()) == result.added
   expect result.added == ["1", "2", "3", "4"] and result.dropped == [] and result.changed == []
 }
 
 test "a file that isn't a board isn't updated" {
-  set_up(each("Call the caterer", "Notes\n[strips]\n[elements]\n"))
-  expect refusal().starts_with("{path} isn't a board")
+  set_up(each("", "Call the caterer", "Notes\n[strips]\n[elements]\n"))
+  expect refusal() == "{path} isn't a board, so it wasn't replaced or updated"
 }
 
 test "replacing starts again in script order, whatever the director wrote" {
-  set_up(directors_board([(10, each("End of day 1", "Lunch"))]))
+  set_up(each(directors_board(), directors_board([(10, "Lunch")]), ""))
   made = stripboard.write(fake_folder().readable, fake_folder(), path, :replace)
   expect saved() == new_board() and made.days().is_empty()
 }
