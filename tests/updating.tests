@@ -179,6 +179,25 @@ test "a line that isn't understood fails the update" {
   expect refusal().starts_with("{path}:{number}: expected a strip")
 }
 
+test "a note on a strip's line, or a row that isn't a strip, fails the update" {
+  (before, after, number) = each<(Str, Str, Int)>(
+    ("NIGHT\t18", "NIGHT\t18 # needs a crane", 8),
+    ("EXT\tNIGHT", "EXT (pier)\tNIGHT", 8),
+    ("\nend of day\t1\t21", " end of day", 9),
+    ("2\tyellow", "LUNCH\t13:00\tto\t14:00\tpier\n2\tyellow", 9),
+  )
+
+  set_up(updated_board().replace(before, after))
+  expect refusal().starts_with("{path}:{number}: expected a strip")
+}
+
+test "case and spaces don't stop a line from being a strip, but it's listed as changed" {
+  set_up(directors_board([(11, "04\tPink\t ext \tday\t007")]))
+  result = update()
+  expect saved() == updated_board()
+  expect result.changed == ["4"] and result.added == [] and result.dropped == []
+}
+
 test "a scene with two strips fails the update" {
   set_up(directors_board([(13, "03\tgreen\tEXT\tNIGHT\t18")]))
   expect refusal() == "{path}:13: scene 3 already has a strip on line 8"
