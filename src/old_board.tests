@@ -58,6 +58,53 @@ test "a strip's other fields are kept as they were typed" {
     == [:strip(OldStrip { number: "1", details: ["", " INT", "#", "08"] })]
 }
 
+const strip_fields: List<Text> = ["3", "green", "EXT", "NIGHT", "18"]
+
+// Returns true if the line is a strip with this text as one of its fields, or false if it's
+// refused.
+fn is_strip_with(column: Int, field: Str) -> Bool {
+  var fields = copy strip_fields
+  fields[column] = field
+  entries = parse_between_headings(fields.join("\t")) catch BadBoard { line: 3, .. } {
+    return false
+  }
+
+  expect entries is [:strip(_)]
+  true
+}
+
+type OnOneLine = Text
+  where it.chars.all(c => c is not '\n'..='\r' | '\u{85}' | '\u{2028}' | '\u{2029}')
+
+// A strip's line is written afresh, so whatever else it was allowed to hold would be erased.
+test "words beside any of a strip's fields are refused" (words: OnOneLine) {
+  for column, field in strip_fields {
+    expect not is_strip_with(column, "{field} x{words}")
+    expect not is_strip_with(column, "x{words} {field}")
+  }
+}
+
+test "a strip's values take only their own characters, and spaces around them" {
+  signs = List.filled_by(95, at => Char(u8(32 + at)))
+  for c in signs + "\0\u{a0}\u{e9}\u{212a}\u{662}\u{ff11}\u{200b}".char_list() {
+    for column in 1..5 {
+      field = strip_fields[column]
+      belongs = (column == 1 and c is 'a'..='z' | 'A'..='Z') or (column == 4 and c is '0'..='9')
+      expect is_strip_with(column, "{c}") == belongs
+      for at in 0..=field.size {
+        is_padding = c is ' ' | '\u{a0}' and (at == 0 or at == field.size)
+        expect is_strip_with(column, "{field[..at]}{c}{field[at..]}") == (belongs or is_padding)
+      }
+    }
+  }
+}
+
+test "a strip's setting and time are the board's own words, in any case" {
+  word = each("INT", "ext", "Day", "nIGHT", "", "INT.", "interior", "INT/EXT", "DUSK", "\u{131}nt")
+  expect is_strip_with(2, word) == (word is "INT" | "ext")
+  expect is_strip_with(3, word) == (word is "Day" | "nIGHT")
+}
+
 test "any other line is refused" {
   line = each(
     "Lunch",
