@@ -29,7 +29,8 @@ Should a scene take over a strip whose number still has a sheet? Say that 4A has
 - Script order is by number, with A12 before 12, and 12A after it. Each number in it counts by its value, so 101-01 is before 101-2. A scene number without digits comes first.
 - A board that's already there is kept, unless the caller asks to replace or update it. A replaced board starts again in script order, with no days.
 - An update reports a missing heading before any bad line, and `[strips]` if both are missing. It starts at the first `[strips]`, so a second one among the strips is a bad line.
-- A strip's scene number is refused if a sheet's would be, so one with a control character fails the update and isn't dropped. Its other four fields may hold any text.
+- A strip's scene number is refused if a sheet's would be, so one with a control character fails the update and isn't dropped.
+- A no-break space, or any other of Unicode's spaces, counts as a space around a strip's field. `INT.` and `interior`, which a sheet may have, don't make a strip.
 - Two strips for one scene fail an update even if that scene has no sheet.
 - A scene that has no strip takes over the one that its `Was` line names, in its place, unless that number still has a sheet. Of several such scenes the first in script order does, and the others are added.
 - A scene that takes over a strip is listed as renumbered, and not as added, nor its old number as dropped. If it's changed too, it's listed under its new number.

@@ -1,7 +1,9 @@
 // Reads what the director left between a board's headings. README.md describes the format.
 
+import unicode
 import ./board_file
 import ./labels
+import ./scene { Setting, Time }
 import ./schedule
 import ./sheet
 
@@ -44,7 +46,8 @@ pub BoardMistake is Shown {
   fn text(self) -> Text {
     match self {
       :unknown_line =>
-        "expected a strip (a scene number and four more fields), \"end of day\" or a # comment"
+        "expected a strip (just a scene number, a color, INT or EXT, DAY or NIGHT, and eighths)"
+          + ", \"end of day\" or a # comment"
       :not_utf8 => "the line isn't UTF-8"
       :repeated_scene(repeat) =>
         "scene {repeat.scene} already has a strip on line {repeat.first_line}"
@@ -61,6 +64,8 @@ pub BadBoard is Shown {
 }
 
 const padding = ascii_set(" \t")
+const letters = ascii_set_where(c => c is 'a'..='z' | 'A'..='Z')
+const digits = ascii_set("0123456789")
 const digits_and_padding = ascii_set("0123456789 \t")
 
 // Returns the strips, day breaks and comments in a board's file, in their order.
@@ -131,9 +136,25 @@ fn parse_line(bytes: [u8]) -> Entry {
   if is_day_break(line) { return :day_break }
 
   fields = line.split('\t').list()
-  if fields.size != 5 or sheet.has_control_character(fields[0]) { fail BoardMistake.unknown_line }
+  if fields.size != 5 or not are_details(fields[1..]) or sheet.has_control_character(fields[0]) {
+    fail BoardMistake.unknown_line
+  }
+
   number = labels.parse(fields[0]) else fail BoardMistake.unknown_line
   :strip(OldStrip { number, details: fields[1..].map(field => copy field) })
+}
+
+// A strip is written afresh, so anything in these fields besides their values would be erased.
+fn are_details(fields: [Str]) -> Bool {
+  fields.map(field => unicode.trim(field)) is [color, setting, time, eighths]
+    and is_run_of(color, letters)
+    and Setting.all.any(known => setting.equals_no_case_ascii(known.label))
+    and Time.all.any(known => time.equals_no_case_ascii(known.label))
+    and is_run_of(eighths, digits)
+}
+
+fn is_run_of(field: [u8], allowed: AsciiSet) -> Bool {
+  not field.is_empty() and field.all(byte => allowed.has(byte))
 }
 
 fn is_day_break(line: [u8]) -> Bool {

@@ -5,7 +5,9 @@ fn parse_between_headings(lines: [u8]) -> List<Entry> {
   parse("board", concat([top, lines, "\n[elements]\n"]))
 }
 
-fn strip(number: Str) -> Entry { :strip(OldStrip { number, details: ["a", "b", "c", "d"] }) }
+fn strip(number: Str) -> Entry {
+  :strip(OldStrip { number, details: ["red", "INT", "DAY", "8"] })
+}
 
 fn message_for(contents: [u8]) -> Text {
   _ = parse("board", contents) catch problem { return "{problem}" }
@@ -17,12 +19,12 @@ test "strips, day breaks and comments come back in their order, whatever ends or
     "stripboard 1",
     "[strips]",
     "# Move these lines into shooting order.",
-    "2\ta\tb\tc\td",
+    "2\tred\tINT\tDAY\t8",
     "",
     "# scene\tcolor\tsetting\ttime\teighths",
     "end of day",
     "#  Pier\t\t4\u{a0}",
-    "1\ta\tb\tc\td",
+    "1\tred\tINT\tDAY\t8",
     "[elements]",
   ]
   pad = each("", " ", "\t \t")
@@ -50,12 +52,12 @@ test "a day break may be in any case, with any digits after it" {
 
 test "a strip's scene number may be spelled as a sheet's may" {
   number = each("12a", "012A", "12A ", "\u{a0}12A", "1\u{200b}2a", "\u{feff}12A")
-  expect parse_between_headings("{number}\ta\tb\tc\td") == [strip("12A")]
+  expect parse_between_headings("{number}\tred\tINT\tDAY\t8") == [strip("12A")]
 }
 
 test "a strip's other fields are kept as they were typed" {
-  expect parse_between_headings("1\t\t INT\t#\t08")
-    == [:strip(OldStrip { number: "1", details: ["", " INT", "#", "08"] })]
+  expect parse_between_headings("1\tPink \t int\tday\t08")
+    == [:strip(OldStrip { number: "1", details: ["Pink ", " int", "day", "08"] })]
 }
 
 const strip_fields: List<Text> = ["3", "green", "EXT", "NIGHT", "18"]
@@ -105,6 +107,8 @@ test "a strip's setting and time are the board's own words, in any case" {
   expect is_strip_with(3, word) == (word is "Day" | "nIGHT")
 }
 
+test "a strip's length may have any number of digits" { expect is_strip_with(4, "9".repeat(40)) }
+
 test "any other line is refused" {
   line = each(
     "Lunch",
@@ -118,23 +122,26 @@ test "any other line is refused" {
     "1 end of day",
     "\u{a0}",
     "\u{a0}# Pier",
-    "1 a b c d",
-    "1\ta\tb\tc\t",
-    "\ta\tb\tc\td",
-    "1\ta\tb\tc\td\te",
-    "1 A\ta\tb\tc\td",
-    "1,2\ta\tb\tc\td",
-    "1#\ta\tb\tc\td",
-    "1\u{1}\ta\tb\tc\td",
-    "\u{200b}\ta\tb\tc\td",
+    "1 red INT DAY 8",
+    "1\tred\tINT\tDAY\t",
+    "1\t\tINT\tDAY\t8",
+    "1\t\t INT\t#\t08",
+    "1\ta\tb\tc\td",
+    "\tred\tINT\tDAY\t8",
+    "1\tred\tINT\tDAY\t8\te",
+    "1 A\tred\tINT\tDAY\t8",
+    "1,2\tred\tINT\tDAY\t8",
+    "1#\tred\tINT\tDAY\t8",
+    "1\u{1}\tred\tINT\tDAY\t8",
+    "\u{200b}\tred\tINT\tDAY\t8",
   )
 
   expect parse_between_headings(line) fails BadBoard { line: 3, mistake: :unknown_line, .. }
 }
 
 test "the first bad line is the one that's named" {
-  repeat = "01\ta\tb\tc\td\n"
-  start = "{top}1\ta\tb\tc\td\n\n"
+  repeat = "01\tred\tINT\tDAY\t8\n"
+  start = "{top}1\tred\tINT\tDAY\t8\n\n"
   expect message_for(concat([start, repeat, "Lunch\n[elements]"]))
     == "board:5: scene 1 already has a strip on line 3"
   expect message_for(concat([start, "# Caf", [0xe9], "\n", repeat, "[elements]"]))

@@ -107,7 +107,7 @@ fn details_of(plan: Plan) -> Text {
 // Unless it's stale, a strip matches its own sheet, or else the last one that was that scene.
 fn TypedStrip.details(self, plans: [Plan]) -> Text {
   source = plans.get(@number) else plans.last_where(plan => plan.was == @number)
-  current = source.map(plan => details_of(plan)) else "a\tb\tc\td"
+  current = source.map(plan => details_of(plan)) else "pink\text\t Day\t0"
   current + if @is_stale { "1" } else { "" }
 }
 
