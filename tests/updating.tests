@@ -208,6 +208,47 @@ test "a scene with two strips fails the update" {
   }
 }
 
+const outside = "a strip or a day break can't be outside the [strips] and [elements] headings"
+
+fn with_strip_3_above_the_heading() -> Text {
+  strip = "{directors_lines[1]}\n"
+  updated_board().replace(strip, "").replace("[strips]", "{strip}[strips]")
+}
+
+test "a strip or a day break outside the headings fails the update" {
+  (text, number) = each<(Text, Int)>(
+    (with_strip_3_above_the_heading(), 4),
+    (updated_board() + "End of day\n", 19),
+    (with_strip_3_above_the_heading() + "End of day\n", 4),
+  )
+
+  set_up(text)
+  expect refusal() == "{path}:{number}: {outside}"
+}
+
+test "a missing heading comes first, and then the first bad line on either side of them" {
+  set_up(directors_board([(10, "Lunch")]) + "End of day\n")
+  expect refusal().starts_with("{path}:10: expected a strip")
+
+  set_up(with_strip_3_above_the_heading().replace("# Harbor", "Lunch"))
+  expect refusal() == "{path}:4: {outside}"
+
+  set_up(with_strip_3_above_the_heading().lines()[..13].join("\n") + "\n")
+  expect refusal() == "{path}: the [elements] heading is missing"
+}
+
+test "other lines outside the headings are passed over" {
+  (before, after) = each(
+    ("37\n\n", "37\nDraft 2\n"),
+    ("37\n\n", "37\n# 3\tgreen\tEXT\tNIGHT\t18\n"),
+    ("Mara\t1, 2, 3", "Mara\t1\t 2"),
+  )
+
+  set_up(updated_board().replace(before, after))
+  expect saved() != updated_board()
+  expect has_no_news(update()) and saved() == updated_board()
+}
+
 test "a board that's cut off fails the update" {
   set_up(directors_board().lines()[..13].join("\n") + each("", "\n"))
   expect refusal() == "{path}: the [elements] heading is missing"
