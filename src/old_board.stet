@@ -72,6 +72,11 @@ const digits_and_padding = ascii_set("0123456789 \t")
 pub fn parse(file: Str, contents: [u8]) -> List<Entry> {
   claim if succeeds { are_valid(result) }
 
+  // No strip or day break is lost, wherever it is in the file.
+  claim if succeeds {
+    without_comments(result) == schedule_on(with_plain_line_breaks(contents).parts('\n'))
+  }
+
   plain = with_plain_line_breaks(contents)
   lines = directors_lines(plain) catch mistake { fail BadBoard { file, line: none, mistake } }
 
@@ -93,6 +98,15 @@ pub fn parse(file: Str, contents: [u8]) -> List<Entry> {
   }
 
   entries
+}
+
+spec fn without_comments(entries: [Entry]) -> [Entry] {
+  entries.filter(entry => entry is not :comment(_))
+}
+
+// The strips and day breaks on these lines.
+spec fn schedule_on(lines: [[u8]]) -> [Entry] {
+  lines.filter_map(line => strip_or_day_break(line.trim_chars(padding)))
 }
 
 // Unlike a sheet, a board needn't be UTF-8 throughout, so this works on bytes.
@@ -133,15 +147,20 @@ fn parse_line(bytes: [u8]) -> Entry {
   line = bytes.utf8() else fail BoardMistake.not_utf8
   if line.has('\n') or line.has('\r') { panic("the file was split at every line break") }
   if line.starts_with("#") { return :comment(line) }
+  strip_or_day_break(bytes) else fail BoardMistake.unknown_line
+}
+
+fn strip_or_day_break(line: [u8]) -> Entry? {
+  claim result is not some(:comment(_))
+
   if is_day_break(line) { return :day_break }
+  if line.count(byte => byte == '\t') != 4 { return none }
 
-  fields = line.split('\t').list()
-  if fields.size != 5 or not are_details(fields[1..]) or sheet.has_control_character(fields[0]) {
-    fail BoardMistake.unknown_line
-  }
-
-  number = labels.parse(fields[0]) else fail BoardMistake.unknown_line
-  :strip(OldStrip { number, details: fields[1..].map(field => copy field) })
+  (typed_number, some(rest)) = (try line.utf8()).cut('\t') else return none
+  details = rest.split('\t').list()
+  if not are_details(details) or sheet.has_control_character(typed_number) { return none }
+  number = try labels.parse(typed_number)
+  :strip(OldStrip { number, details: details.map(field => copy field) })
 }
 
 // A strip is written afresh, so anything in these fields besides their values would be erased.

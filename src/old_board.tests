@@ -35,11 +35,23 @@ test "strips, day breaks and comments come back in their order, whatever ends or
   expect parse("board", text.replace("end of day", "Lunch")) fails BadBoard { line: 7, .. }
 }
 
-test "what's outside the headings doesn't matter" (before: List<u8>, after: List<u8>) {
+fn would_be_scheduled(line: [u8]) -> Bool {
+  (parse_between_headings(line) is [:strip(_) | :day_break]) catch BadBoard(_) { false }
+}
+
+test "outside the headings, only a strip or a day break matters" (
+  before: List<u8>,
+  after: List<u8>,
+) {
   // An earlier [strips] would be the heading, unless it shares its line.
   above = before.replace("[strips]", "see [strips]")
   contents = concat([above, "\n[elements]\n[strips]\n# Pier\n[elements]\n", after, "\n[strips]\nx"])
-  expect parse("board", contents) == [:comment("# Pier")]
+  plain = with_plain_line_breaks(contents)
+  if plain.split('\n').list().find_where(line => would_be_scheduled(line)) is some(index) {
+    expect message_for(contents).starts_with("board:{index + 1}: a strip or a day break can't be")
+  } else {
+    expect parse("board", contents) == [:comment("# Pier")]
+  }
 }
 
 expect parse("board", "[strips]\n[elements]\n[strips]\n# Pier\n[elements]\n") == []

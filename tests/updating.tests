@@ -226,6 +226,22 @@ test "a strip or a day break outside the headings fails the update" {
   expect refusal() == "{path}:{number}: {outside}"
 }
 
+test "wherever a strip or a day break is moved, it's kept or the update fails at its line" {
+  text = updated_board()
+  var lines = text.lines().map(line => copy line)
+  moved = lines.remove(each(7..13))
+  at = each(1..=lines.size)
+  is_inside = lines[..at].has("[strips]") and lines[at..].has("[elements]")
+  lines.insert(at, each(moved, " {moved.upper_ascii()}\t"))
+  set_up(lines.join(each("\n", "\r\n", "\u{2028}")))
+  if is_inside {
+    result = update()
+    expect result.added == [] and result.dropped == [] and result.board.days().size == 2
+  } else {
+    expect refusal() == "{path}:{at + 1}: {outside}"
+  }
+}
+
 test "a missing heading comes first, and then the first bad line on either side of them" {
   set_up(directors_board([(10, "Lunch")]) + "End of day\n")
   expect refusal().starts_with("{path}:10: expected a strip")
