@@ -14,7 +14,7 @@ Should a scene take over a strip whose number still has a sheet? Say that 4A has
 8. The saved file says just what the board does, and that's the board which the caller gets.
 9. Each element on a sheet has one row in the table, which lists each of its scenes once.
 10. A line that gives two elements, each with its `=`, never makes a board.
-11. An update keeps the director's strips, day breaks and comments in their order, and loses none except strips whose sheets are gone.
+11. An update keeps the director's strips, day breaks and comments in their order, and loses none except strips whose sheets are gone. It loses no strip or day break outside the headings either, but fails at its line.
 12. The days' eighths and the unscheduled strips' eighths add up to the board's total.
 13. A valid `Was` line changes nothing on a new or replaced board.
 14. Updating again with the same sheets changes no byte.
@@ -28,10 +28,10 @@ Should a scene take over a strip whose number still has a sheet? Say that 4A has
 - Scene numbers and IDs are written in capitals, and without zeros at the start of their first number, so `012a` is scene `12A` and `p01` is ID `P1`.
 - Script order is by number, with A12 before 12, and 12A after it. Each number in it counts by its value, so 101-01 is before 101-2. A scene number without digits comes first.
 - A board that's already there is kept, unless the caller asks to replace or update it. A replaced board starts again in script order, with no days.
-- An update reports a missing heading before any bad line, and `[strips]` if both are missing. It starts at the first `[strips]`, so a second one among the strips is a bad line.
+- If both headings are missing, an update reports `[strips]`. It starts at the first `[strips]`, so a second one among the strips is a bad line.
 - A strip's scene number is refused if a sheet's would be, so one with a control character fails the update and isn't dropped.
 - A no-break space, or any other of Unicode's spaces, counts as a space around a strip's field. `INT.` and `interior`, which a sheet may have, don't make a strip.
-- Two strips for one scene fail an update even if that scene has no sheet.
+- Two strips for one scene fail an update even if that scene has no sheet, and so does a strip outside the headings.
 - A scene that has no strip takes over the one that its `Was` line names, in its place, unless that number still has a sheet. Of several such scenes the first in script order does, and the others are added.
 - A scene that takes over a strip is listed as renumbered, and not as added, nor its old number as dropped. If it's changed too, it's listed under its new number.
 - The lists that an update returns spell scene numbers as the board does, so a dropped `04a` is `4A`.

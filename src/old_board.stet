@@ -1,4 +1,5 @@
-// Reads what the director left between a board's headings. README.md describes the format.
+// Reads the director's strips, day breaks and comments from a board. README.md describes the
+// format.
 
 import unicode
 import ./board_file
@@ -35,6 +36,7 @@ pub type BoardMistake =
   | repeated_scene(Repeat)
   | no_strips_heading
   | no_elements_heading
+  | outside_headings
 
 // A scene that has two strips, and the line of the first.
 pub data Repeat { scene: Text, first_line: Int }
@@ -53,6 +55,9 @@ pub BoardMistake is Shown {
         "scene {repeat.scene} already has a strip on line {repeat.first_line}"
       :no_strips_heading => "the {board_file.strips_heading} heading is missing"
       :no_elements_heading => "the {board_file.elements_heading} heading is missing"
+      :outside_headings =>
+        "a strip or a day break can't be outside the {board_file.strips_heading} and "
+          + "{board_file.elements_heading} headings"
     }
   }
 }
@@ -78,23 +83,33 @@ pub fn parse(file: Str, contents: [u8]) -> List<Entry> {
   }
 
   plain = with_plain_line_breaks(contents)
-  lines = directors_lines(plain) catch mistake { fail BadBoard { file, line: none, mistake } }
+  (top, bottom) = find_headings(plain) catch mistake { fail BadBoard { file, line: none, mistake } }
 
   var entries = List<Entry>(), first_lines = Map<Text, Int>()
-  for (line, bytes) in lines {
+  for index, padded in plain.split('\n') {
     invariant every strip in strips_on(entries) { first_lines.has(strip.number) }
+    invariant without_comments(entries) + schedule_on(_rest.remaining())
+      == schedule_on(plain.parts('\n'))
 
-    entry = parse_line(bytes) catch mistake { fail BadBoard { file, line, mistake } }
-    if entry is :strip(strip) {
-      if first_lines.get(strip.number) is some(first_line) {
-        repeat = Repeat { scene: strip.number, first_line }
-        fail BadBoard { file, line, mistake: :repeated_scene(repeat) }
+    line = index + 1
+    bytes = padded.trim_chars(padding)
+    is_inside = top < index < bottom
+    if strip_or_day_break(bytes) is some(entry) {
+      if not is_inside { fail BadBoard { file, line, mistake: :outside_headings } }
+      if entry is :strip(strip) {
+        if first_lines.get(strip.number) is some(first_line) {
+          repeat = Repeat { scene: strip.number, first_line }
+          fail BadBoard { file, line, mistake: :repeated_scene(repeat) }
+        }
+
+        first_lines[strip.number] = line
       }
 
-      first_lines[strip.number] = line
+      entries.push(entry)
+    } else if is_inside and not is_passed_over(bytes) {
+      comment = parse_comment(bytes) catch mistake { fail BadBoard { file, line, mistake } }
+      entries.push(:comment(comment))
     }
-
-    entries.push(entry)
   }
 
   entries
@@ -119,21 +134,23 @@ fn with_plain_line_breaks(contents: [u8]) -> List<u8> {
   plain
 }
 
-// Returns the lines between the headings that aren't passed over, trimmed and with their numbers.
-fn directors_lines(plain: [u8]) -> List<(Int, [u8])> {
-  var lines = List<(Int, [u8])>(), has_begun = false
+// Returns the indexes of the lines that have the first [strips] and the next [elements].
+fn find_headings(plain: [u8]) -> (Int, Int) {
+  var strips_at: Int? = none
   for index, padded in plain.split('\n') {
     line = padded.trim_chars(padding)
-    if not has_begun {
-      has_begun = line == board_file.strips_heading
-    } else if line == board_file.elements_heading {
-      return lines
-    } else if not is_passed_over(line) {
-      lines.push((index + 1, line))
+    if strips_at is some(top) {
+      if line == board_file.elements_heading { return (top, index) }
+    } else if line == board_file.strips_heading {
+      strips_at = index
     }
   }
 
-  fail if has_begun { BoardMistake.no_elements_heading } else { BoardMistake.no_strips_heading }
+  fail if strips_at is none {
+    BoardMistake.no_strips_heading
+  } else {
+    BoardMistake.no_elements_heading
+  }
 }
 
 fn is_passed_over(line: [u8]) -> Bool {
@@ -141,13 +158,13 @@ fn is_passed_over(line: [u8]) -> Bool {
 }
 
 // An unknown line is refused, since skipping it would lose what the director wrote.
-fn parse_line(bytes: [u8]) -> Entry {
-  claim if succeeds and result is :comment(text) { schedule.is_comment(text) }
+fn parse_comment(bytes: [u8]) -> Text {
+  claim if succeeds { schedule.is_comment(result) }
 
   line = bytes.utf8() else fail BoardMistake.not_utf8
   if line.has('\n') or line.has('\r') { panic("the file was split at every line break") }
-  if line.starts_with("#") { return :comment(line) }
-  strip_or_day_break(bytes) else fail BoardMistake.unknown_line
+  if not line.starts_with("#") { fail BoardMistake.unknown_line }
+  line
 }
 
 fn strip_or_day_break(line: [u8]) -> Entry? {
