@@ -116,3 +116,38 @@ test "Turkish capitals, look-alikes and a later number's zeros are different" {
   expect outcome_of_props("1 = {a}", "2 = {b}") == "2 rows"
   expect outcome("Scene: 101-01\nProp: 101-01 = Key", "Scene: 101-1\nProp: 101-1 = Map") == "2 rows"
 }
+
+test "angle quotes, and hyphens typed for a dash, don't hide a conflict" {
+  (a, b) = each(
+    (`"Wanted" poster`, "«Wanted» poster"),
+    (`"Wanted" poster`, "»Wanted« poster"),
+    (`"Wanted" poster`, "« Wanted » poster"),
+    (`"Wanted" poster`, "«\u{a0}Wanted\u{a0}» poster"),
+    ("'W'", "‹W›"),
+    ("Key--brass", "Key—brass"),
+  )
+
+  for (first, second) in [(a, b), (b, a)] {
+    expect outcome_of_props("P2 = {first}", "P3 = {second}") == "two IDs"
+    expect stripboard.from_folder(fake_folder().readable) fails stripboard.Conflict(
+      :two_ids_for_one_element(
+        stripboard.Mention { file: "a", .. },
+        stripboard.Mention { file: "b", .. },
+      )
+    )
+
+    expect outcome_of_props("P2 = {first}", "P2 = {second}") == "1 row"
+    row = stripboard.from_folder(fake_folder().readable).element_table()[0]
+    expect row.element.name == first.replace("\u{a0}", " ") and row.scenes == ["1", "2"]
+  }
+}
+
+test "another kind of quote, or none, or a space for a hyphen, makes another name" {
+  (a, b) = each((`"W"`, "'W'"), (`"W"`, "W"), (`"W"`, "「W」"), ("Key-brass", "Key brass"))
+  expect outcome_of_props("P2 = {a}", "P3 = {b}") == "2 rows"
+}
+
+test "in an ID or a scene number, angle quotes and a run of hyphens stay as they are" {
+  (a, b) = each(("7--1", "7-1"), ("7«A»", `7"A"`), ("7‹A›", "7'A'"))
+  expect outcome("Scene: {a}\nProp: {a} = Key", "Scene: {b}\nProp: {b} = Map") == "2 rows"
+}
