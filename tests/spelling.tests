@@ -151,3 +151,49 @@ test "in an ID or a scene number, angle quotes and a run of hyphens stay as they
   (a, b) = each(("7--1", "7-1"), ("7«A»", `7"A"`), ("7‹A›", "7'A'"))
   expect outcome("Scene: {a}\nProp: {a} = Key", "Scene: {b}\nProp: {b} = Map") == "2 rows"
 }
+
+// The marks that README.md lists as the same in a name.
+const alike_marks: List<Text> = ["\"“”„\u{201f}«»", "'‘’‚‛‹›", "-‐‑‒–—―"]
+
+test "in a name, a mark is a quote or a hyphen just if README.md lists it as one" {
+  marks = chars_where(c => unicode.category(c).label is "Pd" | "Ps" | "Pe" | "Pi" | "Pf")
+  for c in marks + "\"'`\u{b4}\u{2bc}\u{2032}\u{2033}\u{2212}\u{ff02}\u{ff07}<>".char_list() {
+    for alike in alike_marks {
+      expect outcome_of_props("1 = a{alike[..1]}b", "2 = a{c}b")
+        == if alike.contains("{c}") { "two IDs" } else { "2 rows" }
+    }
+  }
+}
+
+// A part of a name, and another way to type it.
+table Retyped    | plain: Str | other: Str {
+  letter         | "a"        | "a"
+  space          | " "        | "\u{a0}"
+  opening_angles | "\""       | "« "
+  closing_angles | "\""       | "\u{202f}»"
+  spaced_double  | "\""       | " \u{200b} „\u{a0}"
+  opening_angle  | "'"        | "‹"
+  closing_angle  | "'"        | " ›"
+  spaced_single  | "'"        | " ' "
+  two_hyphens    | "-"        | "--"
+  dash           | "---"      | "—"
+  mixed_dashes   | "-"        | "–\u{ad}-―"
+}
+
+test "however a name's quotes and dashes are typed, it's the same name" (parts: List<Retyped>) {
+  expect_same_name(
+    "x" + parts.map(part => part.plain).join(""),
+    "x" + parts.map(part => part.other).join(""),
+  )
+}
+
+test "no other space, quote or hyphen in a name is ignored" {
+  parts: List<Text> = ["", "a", "\"", "'", "-", " "]
+  middles = Set.of(parts.flat_map(a => parts.flat_map(b => parts.map(c => a + b + c))))
+  names = middles.keys().filter(middle => {
+    not ["  ", "--", " \"", "\" ", " '", "' "].any(ignored => middle.contains(ignored))
+  })
+
+  props = List.filled_by(names.size, at => "Prop: {at} = x{names[at]}x")
+  expect outcome("Scene: 1\n{props.join("\n")}", "Scene: 2") == "{names.size} rows"
+}
