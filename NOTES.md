@@ -40,7 +40,8 @@ Should a scene take over a strip whose number still has a sheet? Say that 4A has
 - The table lists the cast, then the props, then the vehicles, each by ID, with 2 before 10.
 - An element's name is spelled as it is in its first scene. An accent makes a different name.
 - Invisible characters, such as a soft hyphen, a zero-width space or a direction mark, are dropped from a scene number or an ID. A name keeps them, but they don't make it a different name, and it can't consist of them alone. They don't count in deciding whether a `#` begins a word or has a digit after it.
-- A curly quote or apostrophe is the same as a straight one, a dash as a hyphen, and an ellipsis as three dots. A scene number or an ID is written with the plain one, and a name as it was typed.
+- A scene number or an ID is written with a straight quote or apostrophe for a curly one, a hyphen for a dash, and three dots for an ellipsis.
+- In a name, a space ends a run of hyphens or dashes, and an invisible character doesn't.
 - A sheet that contradicts itself about an ID is a conflict, which names that sheet twice. One that just repeats an element is fine.
 - A scene may be 0 eighths long, and may have no elements.
 - A sheet's labels and values may be in any case. A setting may also be `INT.`, `EXT.`, `interior` or `exterior`.

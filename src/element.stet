@@ -18,7 +18,9 @@ pub type Identity = (Category, Text)
 
 // Names are typed by hand, so "MARA" and "Mara" are one person. The name itself keeps its invisible
 // characters, since Persian and other scripts need some of them to be drawn properly.
-pub fn Element.identity(self) -> Identity { (@category, unicode.name_key(spelling.plain(@name))) }
+pub fn Element.identity(self) -> Identity {
+  (@category, unicode.name_key(spelling.plain_name(@name)))
+}
 
 // Describes the element for a message, as in: prop "Brass key".
 pub fn Element.description(self) -> Text { "{@category.name} \"{@name}\"" }

@@ -20,3 +20,25 @@ pub fn plain(typed: Str) -> Text {
 
   unicode.words(text).join(" ")
 }
+
+// A name is prose, so its marks vary more than a label's: French has angle quotes with spaces
+// inside them, and a dash may be typed as two hyphens.
+pub fn plain_name(typed: Str) -> Text {
+  var text = ""
+  for c in plain(typed).chars {
+    match c {
+      '"' | '«' | '»' => add_quote(edit text, '"')
+      '\'' | '‹' | '›' => add_quote(edit text, '\'')
+      ' ' if text.ends_with("\"") or text.ends_with("'") => {}
+      '-' if text.ends_with("-") => {}
+      else => text.push_char(c)
+    }
+  }
+
+  text
+}
+
+fn add_quote(edit text: Text, quote: Char) {
+  if text.ends_with(" ") { _ = text.pop() }
+  text.push_char(quote)
+}
