@@ -307,6 +307,20 @@ test "a bad Was line, or a second one, fails at its line" {
   expect update() fails stripboard.BadSheet { file: "4.txt", .. }
 }
 
+test "a scene number with a = fails at its line, on a sheet or on the board" {
+  set_up(updated_board())
+  cast = "Cast:1=Mara;Cast:2=Tom"
+  Fs.write_file("4.txt", saved("4.txt").replace("Scene: 4", "Scene:4;{cast}"))
+  expect update() fails stripboard.BadSheet { file: "4.txt", line: 1, .. }
+
+  put_sheet("4", "INT", "NIGHT", 5, "Prop: P1 = Key\nWas:8;{cast}")
+  expect update() fails stripboard.BadSheet { file: "4.txt", line: 6, .. }
+  expect saved() == updated_board()
+
+  set_up(updated_board().replace("\n4\tblue", "\n4=A\tblue"))
+  expect refusal().starts_with("{path}:11: expected a strip")
+}
+
 test "whatever fails, an update leaves the director's board or the updated one" {
   set_up()
   is_saved = simulate(() => has_no_news(update())) catch io.Error(_) { false }
