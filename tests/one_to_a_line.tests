@@ -1,5 +1,5 @@
-// A name runs to the end of its line, so whatever else is typed there must be refused and not taken
-// for a part of it.
+// A value runs to the end of its line, so whatever else is typed there must be refused and not
+// taken for a part of it.
 
 import grants { fake_folder }
 import stripboard
@@ -28,6 +28,45 @@ test "a line with two elements never makes a board" (
 ) {
   joint = each("", ", ", "; ", "\t", " Prop: ", " #")
   expect names_from("{category.name}: 1 = A{first_name}{joint}{second_id}={second_name}") is none
+}
+
+const every_kind_of_line: List<Text> = [
+  "Scene:4",
+  "Was:8",
+  "Eighths:5",
+  "Setting:INT",
+  "Time:DAY",
+  "Cast:7=Ines",
+  "Prop:P1=Key",
+  "Vehicle:V1=Van",
+]
+
+// Expects a sheet to be refused at whichever line this is added to.
+fn expect_no_line_to_take(extra: Str) {
+  for at in 0..every_kind_of_line.size {
+    var lines = copy every_kind_of_line
+    lines[at] += extra
+    Fs.write_file("1.txt", lines.join("\n"))
+    _ = stripboard.from_folder(fake_folder().readable) catch stripboard.BadSheet(e) {
+      expect e.line == at + 1
+      continue
+    }
+
+    panic("{lines[at]} made a board")
+  }
+}
+
+test "no kind of line can carry two more elements" (first: OnOneLine, second: OnOneLine) {
+  joint = each("", ";", "/", ", ", "\t")
+  expect_no_line_to_take("{joint}Cast:1={first}{joint}Cast:2={second}")
+}
+
+// U+0338 joins with a = before it, to make ≠.
+test "a combining mark doesn't hide an element's =" {
+  for code in 0x300..0x370 {
+    mark = Char.of(u32(code)) else panic("these are all characters")
+    expect_no_line_to_take(";Cast:1={mark}Mara;Cast:2={mark}Tom")
+  }
 }
 
 // What can be typed in a name, and how it looks to a reader.
