@@ -19,12 +19,15 @@ pub fn is_label(text: Str) -> Bool {
 }
 
 // Returns the standard spelling of a scene number or an ID, so that 012a and 12A are the same one.
-// Returns none for anything but one word that makes a label.
+// Returns none for anything but one word without = that makes a label.
 pub fn parse(text: Str) -> Text? {
   claim if result is some(label) { is_label(label) }
 
   word = spelling.plain(text)
   if word.has(' ') { return none }
+
+  // A = may be an element's, which would be lost. Below, a combining mark could turn it into ≠.
+  if word.has('=') { return none }
 
   // The key comes first, since a letter can have two capitals, as ß has SS and ẞ.
   upper = unicode.nfc(unicode.upper(unicode.name_key(word)))

@@ -37,11 +37,11 @@ pub type Mistake =
 pub data BadSheet { file: Text, line: Int?, mistake: Mistake }
 
 table hint(field: Field) -> Str {
-  :scene   => "one word without , or #, such as 12A"
+  :scene   => "one word without , or # or =, such as 12A"
   :eighths => "a whole number of eighths, such as 11"
   :setting => "INT or EXT"
   :time    => "DAY or NIGHT"
-  :was     => "the scene's earlier number, as one word without , or #"
+  :was     => "the scene's earlier number, as one word without , or # or ="
 }
 
 pub Mistake is Shown {

@@ -67,7 +67,7 @@ test "Was takes just what Scene takes" (value: Text) {
 
 test "a sheet gives at most one earlier number" {
   expect refusal(header + "Was: 8, 9")
-    == "a.txt:5: was must be the scene's earlier number, as one word without , or #"
+    == "a.txt:5: was must be the scene's earlier number, as one word without , or # or ="
   expect refusal(header + "Was: 8\nWas: {each(8, 9)}")
     == "a.txt:6: the sheet already has a line for was"
 }
@@ -106,7 +106,8 @@ test "an element needs an ID and a name" {
 }
 
 test "a refusal says what the line should look like" {
-  expect refusal("Scene: 1, 2") == "a.txt:1: scene must be one word without , or #, such as 12A"
+  expect refusal("Scene: 1, 2")
+    == "a.txt:1: scene must be one word without , or # or =, such as 12A"
   expect refusal("Brass key")
     == "a.txt:1: expected Scene:, Eighths:, Setting:, Time:, Was:, Cast:, Prop: or Vehicle:"
   expect refusal("Cast: Old Tom")
