@@ -16,6 +16,7 @@ table Need | id: Str | category: Str | called: Str {
   key      | "1"     | "prop"        | "Key: brass, C#"
   toy      | "P9"    | "prop"        | "Horse"
   cart     | "P10"   | "prop"        | "Horse cart"
+  poster   | "P11"   | "prop"        | "\"Wanted\"--Tom's poster"
   carriage | "3"     | "vehicle"     | "Horse-cart"
 }
 
@@ -26,7 +27,7 @@ table Look       | setting: Str | time: Str | color: Str {
   exterior_night | "EXT"        | "NIGHT"   | "green"
 }
 
-data Line { need: Need, is_in_capitals: Bool }
+data Line { need: Need, is_in_capitals: Bool, is_typeset: Bool = false }
 
 // A number on a strip or a Was line, which may have no sheet.
 type SceneNumber = Int where 0 <= it <= 11
@@ -35,7 +36,12 @@ type SceneNumber = Int where 0 <= it <= 11
 data Plan { place: u8, eighths: u32, look: Look, lines: List<Line>, was: SceneNumber? = none }
 
 fn Line.spelling(self) -> Text {
-  if @is_in_capitals { @need.called.upper_ascii() } else { @need.called }
+  name = if @is_in_capitals { @need.called.upper_ascii() } else { @need.called }
+  if @is_typeset {
+    name.replace("\"", "» ").replace("'", "›").replace("--", "—")
+  } else {
+    name
+  }
 }
 
 fn put_sheets(plans: [Plan]) {
