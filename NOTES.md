@@ -1,8 +1,5 @@
 # Notes
 
-## Open question
-Should a scene take over a strip whose number still has a sheet? Say that 4A has `Was: 4`, and there's a sheet for 4 too. The ticket on renumbering gives 4A the strip and makes no exception, but scene 4 would then lose its place, against rule 11. So for now scene 4 keeps its strip, and 4A is added. The price is that a run of shifted numbers isn't followed: if 3 becomes 4 and 4 becomes 5, strip 4 stays scene 4's, 5 is added and 3 is dropped.
-
 ## Rules that must always hold
 1. A strip's color depends only on interior or exterior and day or night, and each of the four combinations has its own color.
 2. Every scene on a valid sheet is on exactly one strip.
