@@ -17,32 +17,25 @@
 14. Updating again with the same sheets changes no byte.
 
 ## Other rules
-- Cast, props and vehicles share one set of IDs, so cast member `1` and vehicle `1` conflict.
-- INT/EXT, DAWN and DUSK are refused.
-- A sheet's format is the plain-text one in README.md.
-- Turkish `Işık` and `IŞIK`, look-alike letters and digits, and `101-01` and `101-1` are different.
-- A sheet that's moved during both listings may be missed.
-- Scene numbers and IDs are written in capitals, and without zeros at the start of their first number, so `012a` is scene `12A` and `p01` is ID `P1`.
-- Script order is by number, with A12 before 12, and 12A after it. Each number in it counts by its value, so 101-01 is before 101-2. A scene number without digits comes first.
-- A board that's already there is kept, unless the caller asks to replace or update it. A replaced board starts again in script order, with no days.
-- If both headings are missing, an update reports `[strips]`. It starts at the first `[strips]`, so a second one among the strips is a bad line.
-- A strip's scene number is refused if a sheet's would be, so one with a control character fails the update and isn't dropped.
-- A no-break space, or any other of Unicode's spaces, counts as a space around a strip's field. `INT.` and `interior`, which a sheet may have, don't make a strip.
-- Two strips for one scene fail an update even if that scene has no sheet, and so does a strip outside the headings.
-- A scene that has no strip takes over the one that its `Was` line names, in its place, unless that number still has a sheet. Of several such scenes the first in script order does, and the others are added.
-- A scene that takes over a strip is listed as renumbered, and not as added, nor its old number as dropped. If it's changed too, it's listed under its new number.
-- The lists that an update returns spell scene numbers as the board does, so a dropped `04a` is `4A`.
-- The package's own two comment lines are passed over wherever they are among the strips. One that has been reworded is the director's comment.
-- A day break's digits are 0 to 9, and are never read, so the days are numbered afresh.
-- The table lists the cast, then the props, then the vehicles, each by ID, with 2 before 10.
-- An element's name is spelled as it is in its first scene. An accent makes a different name.
-- Invisible characters, such as a soft hyphen, a zero-width space or a direction mark, are dropped from a scene number or an ID. A name keeps them, but they don't make it a different name, and it can't consist of them alone. They don't count in deciding whether a `#` begins a word or has a digit after it.
-- A scene number or an ID is written with a straight quote or apostrophe for a curly one, a hyphen for a dash, and three dots for an ellipsis.
-- In a name, a space ends a run of hyphens or dashes, and an invisible character doesn't.
-- A sheet that contradicts itself about an ID is a conflict, which names that sheet twice. One that just repeats an element is fine.
+Sheets:
+- A file or a folder is hidden if its name begins with a dot. A link to a sheet is followed only if it stays inside the folder.
+- A line ends at any of Unicode's line breaks: LF, CR, CR LF, a vertical tab, a form feed, U+0085, U+2028 or U+2029. A tab counts as a space.
+- An unknown line, any other control character outside a comment, an empty file and a stray file such as Thumbs.db are all refused, and not skipped.
+- Labels and values may be in any case. A setting may also be `INT.`, `EXT.`, `interior` or `exterior`, but INT/EXT, DAWN and DUSK are refused.
 - A scene may be 0 eighths long, and may have no elements.
-- A sheet's labels and values may be in any case. A setting may also be `INT.`, `EXT.`, `interior` or `exterior`.
-- Any of Unicode's line breaks ends a sheet's line: LF, CR, CR LF, a vertical tab, a form feed, U+0085, U+2028 or U+2029. A tab counts as a space.
-- An unknown line, any other control character outside a comment, or an empty file is refused and not skipped. So is a stray file such as Thumbs.db.
-- A file or a folder is hidden if its name begins with a dot.
-- A link to a sheet is followed only if it stays inside the folder.
+- Cast, props and vehicles share one set of IDs, so cast member `1` and vehicle `1` conflict.
+- A sheet that contradicts itself about an ID is a conflict, which names that sheet twice. One that just repeats an element is fine.
+
+Spelling and order:
+- Scene numbers and IDs have one spelling, on the board and in an update's lists. It's in capitals, with no zeros at the start of the first number, so `012a` is `12A` and `p01` is `P1`. It has a straight quote or apostrophe for a curly one, a hyphen for a dash, three dots for an ellipsis, and no invisible characters, such as a soft hyphen, a zero-width space or a direction mark.
+- An element's name is spelled as it is in its first scene. An accent makes a different name, and a space ends a run of hyphens or dashes.
+- A name keeps its invisible characters, but can't consist of them alone. They don't end a run of hyphens, and don't count in deciding whether a `#` begins a word or has a digit after it.
+- Script order is by number, with A12 before 12, and 12A after it. Each number in it counts by its value, so 101-01 is before 101-2. A scene number without digits comes first.
+- The table lists the cast, then the props, then the vehicles, each by ID, with 2 before 10.
+
+Updates:
+- If both headings are missing, an update reports `[strips]`. It starts at the first `[strips]`, so a second one among the strips is a bad line.
+- Any of Unicode's spaces, such as a no-break space, counts as a space around a strip's field. `INT.` and `interior` don't make a strip.
+- A second strip for a scene, or a strip outside the headings, fails an update even if that scene has no sheet.
+- The package's own two comment lines are passed over wherever they are among the strips, but one that has been reworded is the director's comment.
+- A day break's digits are 0 to 9, and are never read, so the days are numbered afresh.
