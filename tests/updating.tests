@@ -157,6 +157,85 @@ test "the sheets win over the director's edits to strips" {
   expect result.added == ["3"] and result.dropped == [] and result.changed == ["4"]
 }
 
+test "deleted strips come back unscheduled, and leave their days empty" {
+  set_up(file_of(["# Harbor", "end of day\t1\t21", "end of day\t2\t5"]))
+  result = update()
+  strips = [13, 9, 8, 11].map(number => directors_lines[number - 7])
+  expect saved() == file_of(["# Harbor", "end of day\t1\t0", "end of day\t2\t0"] + strips)
+  expect result.board.days().map(day => day.scenes.size) == [0, 0]
+  expect result.added == ["1", "2", "3", "4"]
+    and numbers(result.board.unscheduled()) == result.added
+}
+
+test "a board with nothing between its headings becomes a new board" {
+  set_up(updated_board().replace(updated_board().lines()[6..13].join("\n") + "\n", ""))
+  _ = update()
+  expect saved() == new_board()
+}
+
+test "the total and the table are made afresh from the sheets" {
+  set_up(updated_board().replace("eighths\t37", "eighths\t99"))
+  put_sheet("1", "INT", "DAY", 11)
+  put_sheet("2", "EXT", "DAY", 3, "Cast: 1 = MARA")
+  put_sheet("4", "INT", "NIGHT", 5, mara)
+  expect has_no_news(update())
+  expect saved() == updated_board().replace(rows.join("\n"), "1\tcast\tMARA\t2, 3, 4")
+}
+
+test "a dropped scene whose sheet comes back is unscheduled" {
+  set_up(updated_board())
+  io.rename("4.txt", ".4.txt")
+  expect update().dropped == ["4"]
+
+  io.rename(".4.txt", "4.txt")
+  result = update()
+  expect saved() == file_of(after_first_day([
+    "end of day\t2\t0",
+    "1\twhite\tINT\tDAY\t11",
+    "4\tblue\tINT\tNIGHT\t5",
+  ]))
+  expect result.added == ["4"] and result.dropped == []
+  expect result.changed == [] and result.renumbered == []
+  expect numbers(result.board.unscheduled()) == ["1", "4"]
+}
+
+test "the package's own comments are passed over anywhere, unless they're reworded" {
+  columns = "# scene\tcolor\tsetting\ttime\teighths\n"
+  reworded = "# Move these lines, please."
+  set_up(
+    updated_board()
+      .replace("# Move these lines into shooting order.\n{columns}", "{reworded}\n")
+      .replace("DAY\t11\n", "DAY\t11\n{columns}")
+  )
+
+  expect has_no_news(update())
+  expect saved() == updated_board().replace("# Harbor", "{reworded}\n# Harbor")
+}
+
+test "an update takes the longest total that fits, and no more" {
+  set_up(updated_board())
+  put_sheet("3", "EXT", "NIGHT", 9223372036854775788, mara)
+  result = update()
+  expect result.board.total_eighths == 9223372036854775807 and result.changed == ["3"]
+  expect result.board.days()[0].eighths == 9223372036854775791
+
+  set_up(updated_board())
+  put_sheet("3", "EXT", "NIGHT", 9223372036854775789, mara)
+  expect update() fails stripboard.TooLong {}
+
+  // A conflict is reported before the length.
+  put_sheet("3", "EXT", "NIGHT", 9223372036854775789, "Cast: 1 = Ines")
+  expect update() fails stripboard.Conflict(_)
+  expect saved() == updated_board()
+}
+
+test "an update from a folder with no sheets drops no strip" {
+  set_up(updated_board())
+  for number in 1..=4 { fake_folder().remove("{number}.txt") }
+  expect update() fails stripboard.NoSheets {}
+  expect saved() == updated_board()
+}
+
 test "a board that has been through a spreadsheet is updated, if its strips are UTF-8" {
   lines = directors_board().lines().map(line => "{line}{"\t".repeat(5 - line.count("\t"))}\r")
   contents = "\u{feff}{lines.join("")}".bytes.replace("Mara", concat(["Mar", [0xe9], "a"]))
@@ -206,6 +285,16 @@ test "a scene with two strips fails the update" {
     mistake: :repeated_scene(stripboard.Repeat { scene: "3", first_line: 8 }),
     ..,
   }
+}
+
+test "two strips fail the update even if their scene has no sheet" {
+  set_up(
+    updated_board()
+      .replace("2\tyellow\tEXT\tDAY\t3", "9\twhite\tINT\tDAY\t1")
+      .replace("1\twhite\tINT\tDAY\t11", "09\twhite\tINT\tDAY\t1")
+  )
+
+  expect refusal() == "{path}:13: scene 9 already has a strip on line 9"
 }
 
 const outside = "a strip or a day break can't be outside the [strips] and [elements] headings"
@@ -263,6 +352,14 @@ test "other lines outside the headings are passed over" {
   set_up(updated_board().replace(before, after))
   expect saved() != updated_board()
   expect has_no_news(update()) and saved() == updated_board()
+}
+
+test "a strip with a note is no strip outside the headings, so its scene loses its day" {
+  set_up(with_strip_3_above_the_heading().replace("NIGHT\t18", "NIGHT\t18 # needs a crane"))
+  result = update()
+  day = result.board.days()[0]
+  expect numbers(day.scenes) == ["2"] and day.eighths == 3
+  expect result.added == ["3"] and numbers(result.board.unscheduled()) == ["1", "3"]
 }
 
 test "a board that's cut off fails the update" {
@@ -526,6 +623,25 @@ test "a scene that still has a sheet doesn't lose its strip to another" {
   expect result.added == ["1A"] and result.dropped == []
   expect result.changed == [] and result.renumbered == []
   expect_second_update_to_change_nothing()
+}
+
+test "when two scenes swap numbers, each strip stays with its number" {
+  set_up(updated_board())
+  put_sheet("3", "INT", "NIGHT", 5, "Prop: P1 = Key\nWas: 4")
+  put_sheet("4", "EXT", "NIGHT", 18, "{mara}\nWas: 3")
+  result = update()
+  lines: List<Text> = [
+    "# Harbor",
+    "3\tblue\tINT\tNIGHT\t5",
+    "2\tyellow\tEXT\tDAY\t3",
+    "end of day\t1\t8",
+    "4\tgreen\tEXT\tNIGHT\t18",
+    "end of day\t2\t18",
+    "1\twhite\tINT\tDAY\t11",
+  ]
+  expect saved() == file_of(lines, 37, ["1\tcast\tMara\t1, 2, 4", "P1\tprop\tKey\t3"])
+  expect result.changed == ["3", "4"] and result.renumbered == []
+  expect result.added == [] and result.dropped == []
 }
 
 test "a comment that names a renumbered scene keeps its text" {
