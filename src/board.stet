@@ -5,29 +5,29 @@ import ./conflicts { Conflict }
 import ./element { Element, fits_on_a_line }
 import ./labels
 import ./scene { Eighths, Scene }
-import ./schedule { Day, Line }
+import ./schedule { Day, Line, Schedule }
 import ./sheet { Sheet }
 
-// Each scene is one strip. `scenes` stays in script order, which the table follows, however the
-// director arranges `lines`. `earlier_numbers` is what the sheets' Was lines say, by scene number,
-// and only an update looks at it.
+// A strip for each scene, and a table of the elements that the scenes use.
 pub type Board {
+  // The strips, in the director's order.
+  schedule: Schedule = Schedule([]),
+  // The same scenes in script order, for the table. Its links need ids that stay valid however the
+  // strips are arranged, so they can't point into `schedule`.
   scenes: IdMap<Scene> = IdMap.new(),
   elements: NamedIdMap<Text, Element> = NamedIdMap.new(),
   uses: ManyToMany<Element, Scene, ()> = ManyToMany.new(),
-  lines: List<Line> = [],
-  shooting_order: List<Scene> = [],
-  earlier_numbers: Map<Text, Text?> = Map(),
+  // The number on each Was line, by its sheet's scene number. Only an update looks at these.
+  earlier_numbers: Map<Text, Text> = Map(),
   pub readonly total_eighths: Eighths = 0,
 }
   claim @total_eighths == @scenes.values.sum(scene => scene.eighths)
-  claim @shooting_order == schedule.scenes_on(@lines)
-  claim is_permutation(@shooting_order, @scenes.values)
+  claim is_permutation(@schedule.scenes, @scenes.values)
   // No scene is on two strips.
   claim @scenes.values.all_distinct(scene => scene.number)
   // Nothing on the board could break a line of its file.
   claim every scene in @scenes.values { labels.is_label(scene.number) }
-  claim schedule.has_valid_comments(@lines)
+  claim schedule.has_valid_comments(@schedule.lines)
   claim every element: Id<Element> {
     if @elements.get(element) is some(found) { fits_on_a_line(found) }
   }
@@ -69,20 +69,20 @@ pub TooLong is Shown {
 pub spec fn length_of(sheets: [Sheet]) -> Int { sheets.sum(sheet => sheet.scene.eighths) }
 
 // Returns the scenes, one for each strip, in the file's order. On a new board, that's script order.
-pub fn Board.strips(self) -> [Scene] { @shooting_order }
+pub fn Board.strips(self) -> [Scene] { @schedule.scenes }
 
 // Returns the shooting days, one for each day break. A new board has none.
 pub fn Board.days(self) -> List<Day> {
   claim schedule.are_days_of(result, @arrangement())
 
-  schedule.split_into_days(@lines).0
+  schedule.split_into_days(@schedule.lines).0
 }
 
 // Returns the scenes after the last day break, which is all of them if there's none.
 pub fn Board.unscheduled(self) -> List<Scene> {
   claim result == schedule.since_last_break(@arrangement())
 
-  schedule.split_into_days(@lines).1
+  schedule.split_into_days(@schedule.lines).1
 }
 
 // No scene is left out of the schedule or shot twice, and no page is lost from the days' lengths.
@@ -93,10 +93,10 @@ pub proof fn days_add_up(board: Board) {
 }
 
 // Returns the strips, day breaks and comments, in the file's order.
-internal fn Board.arrangement(self) -> [Line] { @lines }
+internal fn Board.arrangement(self) -> [Line] { @schedule.lines }
 
 // Returns the earlier number that this scene's sheet gives, if it gives one.
-internal fn Board.earlier_number(self, number: Str) -> Text? { try @earlier_numbers.get(number) }
+internal fn Board.earlier_number(self, number: Str) -> Text? { @earlier_numbers.get(number) }
 
 // Puts the strips in another order, with any day breaks and comments among them.
 internal fn Board.arrange(edit self, take lines: List<Line>) {
@@ -105,8 +105,7 @@ internal fn Board.arrange(edit self, take lines: List<Line>) {
   claim @arrangement() == old lines and is_permutation(@strips(), (old self).strips())
   claim @total_eighths == old @total_eighths and @element_table() == (old self).element_table()
 
-  @shooting_order = schedule.strips_in(lines)
-  @lines = lines
+  @schedule = Schedule(lines)
 }
 
 // Returns a row for each element: the cast, the props and then the vehicles, each in order of ID.
@@ -227,8 +226,7 @@ pub fn build(sheets: [Sheet]) -> Board {
 
   ordered = sheets.sorted_by(sheet => labels.script_key(sheet.scene.number))
   proof permutation_distinct(ordered, sheets, sheet => sheet.scene.number)
-  earlier_numbers = Map.of(sheets, sheet => (sheet.scene.number, sheet.earlier_number))
-  var board = Board { earlier_numbers }
+  var board = Board { earlier_numbers: earlier_numbers_on(sheets) }
   for at, sheet in ordered {
     invariant board.strips() == ordered[..at].map(done => done.scene)
     invariant board.total_eighths == length_of(ordered[..at])
@@ -252,6 +250,13 @@ pub fn build(sheets: [Sheet]) -> Board {
   }
 
   board
+}
+
+fn earlier_numbers_on(sheets: [Sheet]) -> Map<Text, Text> {
+  proved require conflicts.has_distinct_scenes(sheets)
+  claim every sheet in sheets { result.get(sheet.scene.number) == sheet.earlier_number }
+
+  Map.of_pairs(sheets.filter_map(sheet => (sheet.scene.number, try sheet.earlier_number)))
 }
 
 // What the claims of `build` and `element_table` come to, in terms of the sheets alone.
@@ -296,7 +301,10 @@ fn Board.add_sheet(edit self, sheet: Sheet) {
   claim fails == (old @total_eighths + sheet.scene.eighths > Int.max_value())
   claim if succeeds { @strips() == (old self).strips() + [sheet.scene] }
   claim if succeeds { @total_eighths == old @total_eighths + sheet.scene.eighths }
-  claim if succeeds { @lines == old @lines + [Line.strip(sheet.scene)] }
+  claim if succeeds {
+    @arrangement() == (old self).arrangement() + [Line.strip(sheet.scene)]
+  }
+
   claim if succeeds {
     every id: Text {
       every number: Text {
@@ -310,8 +318,7 @@ fn Board.add_sheet(edit self, sheet: Sheet) {
   }
 
   @total_eighths = @total_eighths.checked_add(sheet.scene.eighths) else fail TooLong {}
-  @lines.push(:strip(sheet.scene))
-  @shooting_order.push(sheet.scene)
+  @schedule.add_strip(sheet.scene)
   scene = @scenes.add(sheet.scene)
   for at, element in sheet.elements {
     invariant every id: Text {

@@ -4,6 +4,25 @@ import ./scene { Eighths, Scene }
 
 pub type Line = strip(Scene) | day_break | comment(Text)
 
+// The lines in the file's order. `scenes` repeats what's on the strips, because `Board.strips`
+// lends its callers a slice of scenes, and would otherwise have to build a list on every call.
+pub type Schedule { pub readonly lines: List<Line>, pub readonly scenes: List<Scene> }
+  claim @scenes == scenes_on(@lines)
+
+pub fn Schedule.new(take lines: List<Line>) -> Schedule {
+  claim result.lines == old lines
+
+  scenes = lines.filter_map(line => if line is :strip(scene) { scene } else { none })
+  Schedule { lines, scenes }
+}
+
+pub fn Schedule.add_strip(edit self, scene: Scene) {
+  claim @lines == old @lines + [Line.strip(scene)] and @scenes == old @scenes + [scene]
+
+  @lines.push(:strip(scene))
+  @scenes.push(scene)
+}
+
 // A shooting day: its scenes in shooting order, and their length together.
 pub data Day { scenes: List<Scene>, eighths: Eighths }
 
@@ -46,12 +65,6 @@ pub spec fn are_days_of(days: [Day], lines: [Line]) -> Bool {
         and day.eighths == length_of(day.scenes)
     }
   }
-}
-
-pub fn strips_in(lines: [Line]) -> List<Scene> {
-  claim result == scenes_on(lines)
-
-  lines.filter_map(line => if line is :strip(scene) { scene } else { none })
 }
 
 // Returns a day for each break, and then the scenes after the last one, which are unscheduled.
