@@ -26,10 +26,14 @@ pub spec fn with_new_numbers(entries: [Entry], fresh: Board) -> [Entry] {
 }
 
 pub spec fn with_new_number(entry: Entry, strips: [OldStrip], fresh: Board) -> Entry {
-  if entry is :strip(strip) { Entry.strip(handed_over(strip, strips, fresh)) } else { entry }
+  if entry is :strip(strip) {
+    Entry.strip(strip_with_new_number(strip, strips, fresh))
+  } else {
+    entry
+  }
 }
 
-pub spec fn handed_over(strip: OldStrip, strips: [OldStrip], fresh: Board) -> OldStrip {
+pub spec fn strip_with_new_number(strip: OldStrip, strips: [OldStrip], fresh: Board) -> OldStrip {
   OldStrip { ..strip, number: successor(strip.number, strips, fresh) else strip.number }
 }
 

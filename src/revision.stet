@@ -22,6 +22,115 @@ pub data Update {
   renumbered: List<Renumbering>,
 }
 
+// Arranges a new board as the old one's entries were.
+pub fn revise(take fresh: Board, take entries: List<Entry>) -> Update {
+  spec current = (old fresh).strips()
+  spec renumbered_entries = renumbering.with_new_numbers(old entries, old fresh)
+  spec renumbered_strips = old_board.strips_on(renumbered_entries)
+  spec new_scenes = without_strips(current, renumbered_strips)
+
+  proved require old_board.are_valid(entries)
+  claim result.board.arrangement()
+    == kept_lines(renumbered_entries, current) + new_scenes.map(scene => Line.strip(scene))
+  claim result.added == new_scenes.map(scene => scene.number)
+  claim result.dropped == without_sheets(renumbered_strips, current).map(strip => strip.number)
+  claim result.changed == outdated(renumbered_strips, current).map(strip => strip.number)
+  claim result.renumbered == renumbering.takeovers(old entries, old fresh)
+
+  // Whatever the director typed, no scene is lost, doubled or altered, and neither is the table.
+  claim is_permutation(result.board.strips(), current)
+  claim result.board.total_eighths == (old fresh).total_eighths
+  claim result.board.element_table() == (old fresh).element_table()
+
+  // No comment or day break is lost, and only a strip without a sheet leaves the director's order.
+  claim result.board.arrangement().filter_map(comment_on_line)
+    == (old entries).filter_map(comment_in_entry)
+  claim schedule.breaks_in(result.board.arrangement())
+    == (old entries).count(entry => entry is :day_break)
+  claim result.board.strips().map(scene => scene.number)
+    == numbers_with_sheets(renumbered_strips, current) + result.added
+
+  // Whatever the Was lines say, a scene that had a strip keeps its place among the others, and its
+  // day.
+  claim result.board.arrangement().filter(line => was_there(line, old_board.strips_on(old entries)))
+    == kept_lines(old entries, current)
+
+  // From here on, a strip that was taken over counts as its new scene's own.
+  renumbered = renumbering.apply(edit entries, fresh)
+
+  script = Script(fresh.strips())
+  strips = old_board.strips_in(entries)
+  kept = script.refresh(entries)
+  added = script.scenes_to_add(strips)
+  dropped = script.dropped_numbers(strips)
+  changed = script.changed_numbers(strips)
+
+  // The kept strips and the added ones are each scene once, as `arrange` requires.
+  proof each_scene_is_placed_once(entries, current)
+
+  // They also meet the claims that nothing is lost, and that no scene loses its place.
+  proof directors_work_is_kept(old entries, fresh)
+
+  fresh.arrange(kept + added.map(scene => Line.strip(scene)))
+  Update { board: fresh, added: added.map(scene => scene.number), dropped, changed, renumbered }
+}
+
+// The scenes that the sheets now give, in script order, with an index by number.
+type Script { scenes: [Scene], by_number: Map<Text, Scene> }
+  claim every number: Text { @by_number.get(number) == find_scene(@scenes, number) }
+
+fn Script.new(scenes: [Scene]) -> Script {
+  proved require scenes.all_distinct(scene => scene.number)
+  claim result.scenes == scenes
+
+  Script { scenes, by_number: Map.of(scenes, scene => (scene.number, scene)) }
+}
+
+// Returns the director's lines, with each strip made afresh, or left out if it has no sheet.
+fn Script.refresh(self, entries: [Entry]) -> List<Line> {
+  claim result == kept_lines(entries, @scenes)
+
+  entries.filter_map(entry => @line_for(entry))
+}
+
+fn Script.line_for(self, entry: Entry) -> Line? {
+  claim result == kept_line(entry, @scenes)
+
+  match entry {
+    :strip(strip) => Line.strip(try @by_number.get(strip.number))
+    :day_break => Line.day_break
+    :comment(comment) => Line.comment(comment)
+  }
+}
+
+fn Script.scenes_to_add(self, strips: [OldStrip]) -> List<Scene> {
+  claim result == without_strips(@scenes, strips)
+
+  with_strips = Set.of(strips.map(strip => strip.number))
+  @scenes.filter(scene => not with_strips.has(scene.number))
+}
+
+fn Script.dropped_numbers(self, strips: [OldStrip]) -> List<Text> {
+  claim result == without_sheets(strips, @scenes).map(strip => strip.number)
+
+  strips.filter(strip => not @by_number.has(strip.number)).map(strip => strip.number)
+}
+
+fn Script.changed_numbers(self, strips: [OldStrip]) -> List<Text> {
+  claim result == outdated(strips, @scenes).map(strip => strip.number)
+
+  strips.filter(strip => @has_changed(strip)).map(strip => strip.number)
+}
+
+fn Script.has_changed(self, strip: OldStrip) -> Bool {
+  claim result == is_outdated(strip, @scenes)
+
+  @by_number.get(strip.number) is some(scene)
+    and not board_file.are_details_of(strip.details, scene)
+}
+
+// The rest of this file defines the terms that the claims use.
+
 spec fn find_scene(scenes: [Scene], number: Text) -> Scene? {
   scenes.first_where(scene => scene.number == number)
 }
@@ -75,88 +184,4 @@ spec fn numbers_with_sheets(strips: [OldStrip], scenes: [Scene]) -> [Text] {
 // True of every line but the strip of a scene that had none under its own number.
 spec fn was_there(line: Line, strips: [OldStrip]) -> Bool {
   if line is :strip(scene) { strips.any(strip => strip.number == scene.number) } else { true }
-}
-
-// Arranges a new board as the old one's entries were.
-pub fn revise(take fresh: Board, take entries: List<Entry>) -> Update {
-  spec current = (old fresh).strips()
-  spec handed_over = renumbering.with_new_numbers(old entries, old fresh)
-  spec typed = old_board.strips_on(handed_over)
-  spec new_scenes = without_strips(current, typed)
-
-  proved require old_board.are_valid(entries)
-  claim result.board.arrangement()
-    == kept_lines(handed_over, current) + new_scenes.map(scene => Line.strip(scene))
-  claim result.added == new_scenes.map(scene => scene.number)
-  claim result.dropped == without_sheets(typed, current).map(strip => strip.number)
-  claim result.changed == outdated(typed, current).map(strip => strip.number)
-  claim result.renumbered == renumbering.takeovers(old entries, old fresh)
-
-  // Whatever the director typed, no scene is lost, doubled or altered, and neither is the table.
-  claim is_permutation(result.board.strips(), current)
-  claim result.board.total_eighths == (old fresh).total_eighths
-  claim result.board.element_table() == (old fresh).element_table()
-
-  // No comment or day break is lost, and only a strip without a sheet leaves the director's order.
-  claim result.board.arrangement().filter_map(comment_on_line)
-    == (old entries).filter_map(comment_in_entry)
-  claim schedule.breaks_in(result.board.arrangement())
-    == (old entries).count(entry => entry is :day_break)
-  claim result.board.strips().map(scene => scene.number)
-    == numbers_with_sheets(typed, current) + result.added
-
-  // Whatever the Was lines say, a scene that had a strip keeps its place among the others, and its
-  // day.
-  claim result.board.arrangement().filter(line => was_there(line, old_board.strips_on(old entries)))
-    == kept_lines(old entries, current)
-
-  // From here on, a strip that was taken over counts as its new scene's own.
-  renumbered = renumbering.apply(edit entries, fresh)
-
-  scenes = Map.of(fresh.strips(), scene => (scene.number, scene))
-  prove current.all_distinct(scene => scene.number)
-  prove every number: Text { scenes.get(number) == find_scene(current, number) }
-  old_strips = old_board.strips_in(entries)
-  old_numbers = Set.of(old_strips.map(strip => strip.number))
-  added = fresh.strips().filter(scene => not old_numbers.has(scene.number))
-  dropped = old_strips.filter(strip => not scenes.has(strip.number))
-  changed = old_strips.filter(strip => has_changed(strip, scenes))
-
-  kept = entries.filter_map(entry => line_for(entry, scenes))
-  prove every entry in entries { line_for(entry, scenes) == kept_line(entry, current) }
-  prove kept == kept_lines(entries, current)
-  prove old_strips == typed
-  prove every number: Text {
-    old_numbers.has(number) == typed.any(strip => strip.number == number)
-  }
-
-  prove added == new_scenes
-  prove dropped == without_sheets(typed, current)
-  prove changed == outdated(typed, current)
-  proof each_scene_is_placed_once(entries, current)
-  proof nothing_is_lost(entries, current)
-  proof no_scene_is_displaced(old entries, old_board.strips_on(old entries), fresh)
-  proof strips_have_their_scenes(new_scenes)
-  proof added_scenes_were_not_there(old entries, fresh)
-  fresh.arrange(kept + added.map(scene => Line.strip(scene)))
-  Update {
-    board: fresh,
-    added: added.map(scene => scene.number),
-    dropped: dropped.map(strip => strip.number),
-    changed: changed.map(strip => strip.number),
-    renumbered,
-  }
-}
-
-// Returns none for a strip whose scene has no sheet.
-fn line_for(entry: Entry, scenes: Map<Text, Scene>) -> Line? {
-  match entry {
-    :strip(strip) => Line.strip(try scenes.get(strip.number))
-    :day_break => Line.day_break
-    :comment(comment) => Line.comment(comment)
-  }
-}
-
-fn has_changed(strip: OldStrip, scenes: Map<Text, Scene>) -> Bool {
-  scenes.get(strip.number) is some(scene) and not board_file.are_details_of(strip.details, scene)
 }

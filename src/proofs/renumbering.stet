@@ -11,7 +11,8 @@ proof fn no_scene_gets_two_strips(entries: [Entry], fresh: Board) {
   prove every a in strips {
     every b in strips {
       if a.number != b.number {
-        handed_over(a, strips, fresh).number != handed_over(b, strips, fresh).number
+        strip_with_new_number(a, strips, fresh).number
+          != strip_with_new_number(b, strips, fresh).number
       }
     }
   }
@@ -19,7 +20,7 @@ proof fn no_scene_gets_two_strips(entries: [Entry], fresh: Board) {
 
 pub proof fn strips_keep_their_order(entries: [Entry], strips: [OldStrip], fresh: Board) {
   claim old_board.strips_on(entries.map(entry => with_new_number(entry, strips, fresh)))
-    == old_board.strips_on(entries).map(strip => handed_over(strip, strips, fresh))
+    == old_board.strips_on(entries).map(strip => strip_with_new_number(strip, strips, fresh))
 
   if entries.size > 0 {
     strips_keep_their_order(entries[..entries.size - 1], strips, fresh)

@@ -41,6 +41,27 @@ proof fn count_kept(entries: [Entry], scenes: [Scene], scene: Scene) {
   if entries.size > 0 { count_kept(entries[..entries.size - 1], scenes, scene) }
 }
 
+// Gathers the lemmas behind `revise`'s claims that nothing is lost or displaced.
+proof fn directors_work_is_kept(entries: [Entry], fresh: Board) {
+  spec strips = old_board.strips_on(entries)
+  spec renumbered_entries = renumbering.with_new_numbers(entries, fresh)
+  spec renumbered_strips = old_board.strips_on(renumbered_entries)
+  spec added = without_strips(fresh.strips(), renumbered_strips)
+  spec lines =
+    kept_lines(renumbered_entries, fresh.strips()) + added.map(scene => Line.strip(scene))
+
+  claim lines.filter_map(comment_on_line) == entries.filter_map(comment_in_entry)
+  claim schedule.breaks_in(lines) == entries.count(entry => entry is :day_break)
+  claim schedule.scenes_on(lines).map(scene => scene.number)
+    == numbers_with_sheets(renumbered_strips, fresh.strips()) + added.map(scene => scene.number)
+  claim lines.filter(line => was_there(line, strips)) == kept_lines(entries, fresh.strips())
+
+  nothing_is_lost(renumbered_entries, fresh.strips())
+  no_scene_is_displaced(entries, strips, fresh)
+  strips_have_their_scenes(added)
+  added_scenes_were_not_there(entries, fresh)
+}
+
 proof fn nothing_is_lost(entries: [Entry], scenes: [Scene]) {
   spec kept = kept_lines(entries, scenes)
 
@@ -53,16 +74,16 @@ proof fn nothing_is_lost(entries: [Entry], scenes: [Scene]) {
 }
 
 proof fn no_scene_is_displaced(entries: [Entry], strips: [OldStrip], fresh: Board) {
-  spec handed_over = entries.map(entry => renumbering.with_new_number(entry, strips, fresh))
+  spec renumbered_entries = entries.map(entry => renumbering.with_new_number(entry, strips, fresh))
 
   require every entry in entries {
     if entry is :strip(strip) { strips.has(strip) }
   }
 
-  claim handed_over.filter_map(comment_in_entry) == entries.filter_map(comment_in_entry)
-  claim handed_over.count(entry => entry is :day_break)
+  claim renumbered_entries.filter_map(comment_in_entry) == entries.filter_map(comment_in_entry)
+  claim renumbered_entries.count(entry => entry is :day_break)
     == entries.count(entry => entry is :day_break)
-  claim kept_lines(handed_over, fresh.strips()).filter(line => was_there(line, strips))
+  claim kept_lines(renumbered_entries, fresh.strips()).filter(line => was_there(line, strips))
     == kept_lines(entries, fresh.strips())
 
   if entries.size > 0 {
@@ -72,8 +93,8 @@ proof fn no_scene_is_displaced(entries: [Entry], strips: [OldStrip], fresh: Boar
 
 proof fn added_scenes_were_not_there(entries: [Entry], fresh: Board) {
   spec strips = old_board.strips_on(entries)
-  spec typed = old_board.strips_on(renumbering.with_new_numbers(entries, fresh))
-  spec lines = without_strips(fresh.strips(), typed).map(scene => Line.strip(scene))
+  spec renumbered_strips = old_board.strips_on(renumbering.with_new_numbers(entries, fresh))
+  spec lines = without_strips(fresh.strips(), renumbered_strips).map(scene => Line.strip(scene))
 
   claim lines.filter(line => was_there(line, strips)) == []
 
