@@ -6,7 +6,7 @@ import ./board_file
 import ./labels
 import ./scene { Setting, Time }
 import ./schedule
-import ./sheet
+import ./text_lines { has_control_character, padding, with_plain_line_breaks }
 
 // `number` has its standard spelling, and `details` are the other four fields as they were typed.
 pub data OldStrip { number: Text, details: List<Text> }
@@ -68,7 +68,6 @@ pub BadBoard is Shown {
   }
 }
 
-const padding = ascii_set(" \t")
 const letters = ascii_set_where(c => c is 'a'..='z' | 'A'..='Z')
 const digits = ascii_set("0123456789")
 const digits_and_padding = ascii_set("0123456789 \t")
@@ -124,16 +123,6 @@ spec fn schedule_on(lines: [[u8]]) -> [Entry] {
   lines.filter_map(line => strip_or_day_break(line.trim_chars(padding)))
 }
 
-// Unlike a sheet, a board needn't be UTF-8 throughout, so this works on bytes.
-fn with_plain_line_breaks(contents: [u8]) -> List<u8> {
-  var plain = copy contents
-  for line_break in sheet.other_line_breaks {
-    if plain.contains(line_break) { plain = plain.replace(line_break, "\n") }
-  }
-
-  plain
-}
-
 // Returns the indexes of the lines that have the first [strips] and the next [elements].
 fn find_headings(plain: [u8]) -> (Int, Int) {
   var strips_at: Int? = none
@@ -175,7 +164,7 @@ fn strip_or_day_break(line: [u8]) -> Entry? {
 
   (typed_number, some(rest)) = (try line.utf8()).cut('\t') else return none
   details = rest.split('\t').list()
-  if not are_details(details) or sheet.has_control_character(typed_number) { return none }
+  if not are_details(details) or has_control_character(typed_number) { return none }
   number = try labels.parse(typed_number)
   :strip(OldStrip { number, details: details.map(field => copy field) })
 }

@@ -3,10 +3,9 @@
 import grants
 import io
 import ./board_file
-import ./sheet
+import ./text_lines { padding, starts_with_line_break }
 
 const byte_order_mark = "\u{feff}"
-const padding = ascii_set(" \t")
 const piece_size = 4096
 
 // Returns true if the file's first line is a board's. A spreadsheet may have put a byte order mark
@@ -37,9 +36,7 @@ pub fn is_board(folder: grants.Readable, name: Str) -> Bool {
 
     piece = folder.read_bytes_at(name, at, piece_size)
     blanks = piece.skip(0, padding)
-    if blanks == 0 {
-      return piece.is_empty() or sheet.starts_with_line_break(piece)
-    }
+    if blanks == 0 { return piece.is_empty() or starts_with_line_break(piece) }
 
     at = Size.of(at + blanks) else panic("no file is that large")
   }

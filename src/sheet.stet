@@ -5,6 +5,7 @@ import ./element { Category, Element, fits_on_a_line }
 import ./labels
 import ./scene { Eighths, Scene, Setting, Time }
 import ./spelling
+import ./text_lines { has_control_character, with_plain_line_breaks }
 
 // The most that a sheet's file may hold.
 pub const max_bytes = 1_048_576
@@ -81,42 +82,14 @@ type Draft {
 pub fn parse(file: Str, text: Str) -> Sheet {
   claim if succeeds { result.file == file }
 
+  plain = with_plain_line_breaks(text).into_text() else panic("only whole characters were replaced")
   var draft = Draft {}
-  for index, line in with_plain_line_breaks(text).lines() {
+  for index, line in plain.lines() {
     draft.add_line(line) catch mistake { fail BadSheet { file, line: index + 1, mistake } }
   }
 
   scene = draft.scene() catch mistake { fail BadSheet { file, line: none, mistake } }
   Sheet { file, scene, earlier_number: draft.earlier_number, elements: draft.elements }
-}
-
-// Unicode's line breaks besides LF. An editor may write one for Shift-Return or a page break.
-pub const other_line_breaks: List<Text> = [
-  "\r\n",
-  "\r",
-  "\u{b}",
-  "\u{c}",
-  "\u{85}",
-  "\u{2028}",
-  "\u{2029}",
-]
-
-pub fn starts_with_line_break(bytes: [u8]) -> Bool {
-  bytes.starts_with("\n") or other_line_breaks.any(line_break => bytes.starts_with(line_break))
-}
-
-// If a line break were taken for a space, a comment or a name would swallow the line after it.
-fn with_plain_line_breaks(text: Str) -> Text {
-  var plain = copy text
-  for line_break in other_line_breaks {
-    if plain.contains(line_break) { plain = plain.replace(line_break, "\n") }
-  }
-
-  plain
-}
-
-pub fn has_control_character(text: Str) -> Bool {
-  text.chars.any(c => unicode.category(c) is :control)
 }
 
 fn Draft.add_line(edit self, typed: Str) {
