@@ -180,7 +180,7 @@ fn add_strip(edit text: Text, scene: Scene) {
 }
 
 // Returns true if these are exactly the fields that follow the number on this scene's strip.
-pub fn are_details_of(fields: [Text], scene: Scene) -> Bool {
+pub fn match_scene(fields: [Text], scene: Scene) -> Bool {
   claim result == (fields.map(field => field.bytes) == strip_record(scene)[1..])
 
   fields is [color, setting, time, eighths]

@@ -72,6 +72,11 @@ const letters = ascii_set_where(c => c is 'a'..='z' | 'A'..='Z')
 const digits = ascii_set("0123456789")
 const digits_and_padding = ascii_set("0123456789 \t")
 
+// What the lines so far have said, and the line that each scene's strip is on.
+type Draft { entries: List<Entry> = [], strip_lines: Map<Text, Int> = Map() }
+  claim are_valid(@entries)
+  claim every strip in strips_on(@entries) { @strip_lines.has(strip.number) }
+
 // Returns the strips, day breaks and comments in a board's file, in their order.
 pub fn parse(file: Str, contents: [u8]) -> List<Entry> {
   claim if succeeds { are_valid(result) }
@@ -84,34 +89,21 @@ pub fn parse(file: Str, contents: [u8]) -> List<Entry> {
   plain = with_plain_line_breaks(contents)
   (top, bottom) = find_headings(plain) catch mistake { fail BadBoard { file, line: none, mistake } }
 
-  var entries = List<Entry>(), first_lines = Map<Text, Int>()
+  var draft = Draft {}
   for index, padded in plain.split('\n') {
-    invariant every strip in strips_on(entries) { first_lines.has(strip.number) }
-    invariant without_comments(entries) + schedule_on(_rest.remaining())
+    invariant without_comments(draft.entries) + schedule_on(_rest.remaining())
       == schedule_on(plain.parts('\n'))
 
     line = index + 1
     bytes = padded.trim_chars(padding)
-    is_inside = top < index < bottom
-    if strip_or_day_break(bytes) is some(entry) {
-      if not is_inside { fail BadBoard { file, line, mistake: :outside_headings } }
-      if entry is :strip(strip) {
-        if first_lines.get(strip.number) is some(first_line) {
-          repeat = Repeat { scene: strip.number, first_line }
-          fail BadBoard { file, line, mistake: :repeated_scene(repeat) }
-        }
-
-        first_lines[strip.number] = line
-      }
-
-      entries.push(entry)
-    } else if is_inside and not is_passed_over(bytes) {
-      comment = parse_comment(bytes) catch mistake { fail BadBoard { file, line, mistake } }
-      entries.push(:comment(comment))
+    {
+      if top < index < bottom { draft.add_line(bytes, line) } else { check_outside_line(bytes) }
+    } catch mistake {
+      fail BadBoard { file, line, mistake }
     }
   }
 
-  entries
+  draft.entries
 }
 
 spec fn without_comments(entries: [Entry]) -> [Entry] {
@@ -142,21 +134,55 @@ fn find_headings(plain: [u8]) -> (Int, Int) {
   }
 }
 
+// An update doesn't keep what's outside the headings, so none of the schedule may be there.
+fn check_outside_line(line: [u8]) {
+  if strip_or_day_break(line) is not none { fail BoardMistake.outside_headings }
+}
+
+// Adds a line from between the headings, unless it's a scene's second strip.
+fn Draft.add_line(edit self, bytes: [u8], line: Int) {
+  claim if succeeds {
+    without_comments(@entries)
+      == without_comments(old @entries) + [bytes].filter_map(strip_or_day_break)
+  }
+
+  entry = parse_inside_line(bytes) else return
+  if entry is :strip(strip) {
+    if @strip_lines.get(strip.number) is some(first_line) {
+      fail BoardMistake.repeated_scene(Repeat { scene: strip.number, first_line })
+    }
+
+    @strip_lines[strip.number] = line
+  }
+
+  @entries.push(entry)
+}
+
+// Tells what a line between the headings is. Returns none for one that's passed over.
+fn parse_inside_line(line: [u8]) -> Entry? {
+  if strip_or_day_break(line) is some(entry) { return entry }
+  if is_passed_over(line) { return none }
+
+  text = line.utf8() else fail BoardMistake.not_utf8
+  if text.starts_with("#") { return comment(text) }
+
+  // An unknown line is refused, since skipping it would lose what the director wrote.
+  fail BoardMistake.unknown_line
+}
+
 fn is_passed_over(line: [u8]) -> Bool {
   line.is_empty() or line == board_file.instruction or line == board_file.strip_columns
 }
 
-// An unknown line is refused, since skipping it would lose what the director wrote.
-fn parse_comment(bytes: [u8]) -> Text {
-  claim if succeeds { schedule.is_comment(result) }
-
-  line = bytes.utf8() else fail BoardMistake.not_utf8
-  if line.has('\n') or line.has('\r') { panic("the file was split at every line break") }
-  if not line.starts_with("#") { fail BoardMistake.unknown_line }
-  line
+// A comment is written back as it is, so the proofs about the saved file need to know that it's one
+// line. No input can cause this panic, but that isn't proved, so they rely on the check.
+fn comment(text: Str) -> Entry {
+  if text.has('\n') or text.has('\r') { panic("the file was split at every line break") }
+  :comment(text)
 }
 
-fn strip_or_day_break(line: [u8]) -> Entry? {
+// This is inline for speed, since it looks at every line of the file.
+inline fn strip_or_day_break(line: [u8]) -> Entry? {
   claim result is not some(:comment(_))
 
   if is_day_break(line) { return :day_break }
@@ -164,13 +190,14 @@ fn strip_or_day_break(line: [u8]) -> Entry? {
 
   (typed_number, some(rest)) = (try line.utf8()).cut('\t') else return none
   details = rest.split('\t').list()
-  if not are_details(details) or has_control_character(typed_number) { return none }
+  if not have_strip_form(details) or has_control_character(typed_number) { return none }
   number = try labels.parse(typed_number)
   :strip(OldStrip { number, details: details.map(field => copy field) })
 }
 
-// A strip is written afresh, so anything in these fields besides their values would be erased.
-fn are_details(fields: [Str]) -> Bool {
+// Returns true if these could follow the number on any scene's strip. A strip is written afresh, so
+// anything in them besides their values would be erased.
+fn have_strip_form(fields: [Str]) -> Bool {
   fields.map(field => unicode.trim(field)) is [color, setting, time, eighths]
     and is_run_of(color, letters)
     and Setting.all.any(known => setting.equals_no_case_ascii(known.label))

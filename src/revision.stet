@@ -125,8 +125,7 @@ fn Script.changed_numbers(self, strips: [OldStrip]) -> List<Text> {
 fn Script.has_changed(self, strip: OldStrip) -> Bool {
   claim result == is_outdated(strip, @scenes)
 
-  @by_number.get(strip.number) is some(scene)
-    and not board_file.are_details_of(strip.details, scene)
+  @by_number.get(strip.number) is some(scene) and not board_file.match_scene(strip.details, scene)
 }
 
 // The rest of this file defines the terms that the claims use.
@@ -166,7 +165,7 @@ spec fn outdated(strips: [OldStrip], scenes: [Scene]) -> [OldStrip] {
 
 spec fn is_outdated(strip: OldStrip, scenes: [Scene]) -> Bool {
   find_scene(scenes, strip.number) is some(scene)
-    and not board_file.are_details_of(strip.details, scene)
+    and not board_file.match_scene(strip.details, scene)
 }
 
 spec fn comment_on_line(line: Line) -> Text? {
