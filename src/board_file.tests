@@ -1,12 +1,13 @@
 import ./samples { sample }
 import ./sheet
+import /tests/helpers/text { sheet_text }
 
 test "the file has the total, a line for each strip and a line for each element" {
   sheets = [
-    sheet.parse("a", "Scene: 1\nEighths: 11\nSetting: INT\nTime: DAY\nCast: 1 = Mara"),
-    sheet.parse("b", "Scene: 2\nEighths: 2\nSetting: EXT\nTime: DAY\nVehicle: V1 = Red van"),
-    sheet.parse("c", "Scene: 3\nEighths: 8\nSetting: INT\nTime: NIGHT\nCast: 1 = Mara"),
-    sheet.parse("d", "Scene: 4\nEighths: 5\nSetting: EXT\nTime: NIGHT"),
+    sheet.parse("a", sheet_text("1", "Cast: 1 = Mara", 11, "INT", "DAY")),
+    sheet.parse("b", sheet_text("2", "Vehicle: V1 = Red van", 2, "EXT", "DAY")),
+    sheet.parse("c", sheet_text("3", "Cast: 1 = Mara", 8, "INT", "NIGHT")),
+    sheet.parse("d", sheet_text("4", "", 5, "EXT", "NIGHT")),
   ]
 
   expect render(board.build(sheets)) == """

@@ -1,3 +1,5 @@
+import /tests/helpers/text { OnOneLine, line_breaks, message_of }
+
 const top = "stripboard 1\n[strips]\n"
 
 // The first of these lines is line 3 of the file.
@@ -9,10 +11,7 @@ fn strip(number: Str) -> Entry {
   :strip(OldStrip { number, details: ["red", "INT", "DAY", "8"] })
 }
 
-fn message_for(contents: [u8]) -> Text {
-  _ = parse("board", contents) catch problem { return "{problem}" }
-  "accepted"
-}
+fn refusal(contents: [u8]) -> Text { message_of(() => parse("board", contents)) }
 
 test "strips, day breaks and comments come back in their order, whatever ends or pads a line" {
   lines = [
@@ -28,7 +27,7 @@ test "strips, day breaks and comments come back in their order, whatever ends or
     "[elements]",
   ]
   pad = each("", " ", "\t \t")
-  ending = each("\n", "\r", "\r\n", "\u{b}", "\u{c}", "\u{85}", "\u{2028}", "\u{2029}")
+  ending = each(line_breaks)
   text = lines.map(line => "{pad}{line}{pad}").join(ending)
   expect parse("board", text)
     == [strip("2"), :day_break, :comment("#  Pier\t\t4\u{a0}"), strip("1")]
@@ -48,7 +47,7 @@ test "outside the headings, only a strip or a day break matters" (
   contents = concat([above, "\n[elements]\n[strips]\n# Pier\n[elements]\n", after, "\n[strips]\nx"])
   plain = with_plain_line_breaks(contents)
   if plain.split('\n').list().find_where(line => would_be_scheduled(line)) is some(index) {
-    expect message_for(contents).starts_with("board:{index + 1}: a strip or a day break can't be")
+    expect refusal(contents).starts_with("board:{index + 1}: a strip or a day break can't be")
   } else {
     expect parse("board", contents) == [:comment("# Pier")]
   }
@@ -86,9 +85,6 @@ fn is_strip_with(column: Int, field: Str) -> Bool {
   expect entries is [:strip(_)]
   true
 }
-
-type OnOneLine = Text
-  where it.chars.all(c => c is not '\n'..='\r' | '\u{85}' | '\u{2028}' | '\u{2029}')
 
 // A strip's line is written afresh, so whatever else it was allowed to hold would be erased.
 test "words beside any of a strip's fields are refused" (words: OnOneLine) {
@@ -154,17 +150,17 @@ test "any other line is refused" {
 test "the first bad line is the one that's named" {
   repeat = "01\tred\tINT\tDAY\t8\n"
   start = "{top}1\tred\tINT\tDAY\t8\n\n"
-  expect message_for(concat([start, repeat, "Lunch\n[elements]"]))
+  expect refusal(concat([start, repeat, "Lunch\n[elements]"]))
     == "board:5: scene 1 already has a strip on line 3"
-  expect message_for(concat([start, "# Caf", [0xe9], "\n", repeat, "[elements]"]))
+  expect refusal(concat([start, "# Caf", [0xe9], "\n", repeat, "[elements]"]))
     == "board:5: the line isn't UTF-8"
-  expect message_for(concat([start, "Lunch\n", [0xe9], "\n[elements]"]))
+  expect refusal(concat([start, "Lunch\n", [0xe9], "\n[elements]"]))
     .starts_with("board:5: expected a strip")
 }
 
 test "a missing heading is reported before any line" {
-  expect message_for(each("stripboard 1", "stripboard 1\nLunch\n[elements]"))
+  expect refusal(each("stripboard 1", "stripboard 1\nLunch\n[elements]"))
     == "board: the [strips] heading is missing"
-  expect message_for(each(top, "{top}1\tcast\tMara\t1", "stripboard 1\n[elements]\n[strips]"))
+  expect refusal(each(top, "{top}1\tcast\tMara\t1", "stripboard 1\n[elements]\n[strips]"))
     == "board: the [elements] heading is missing"
 }

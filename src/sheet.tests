@@ -1,10 +1,8 @@
-const header = "Scene: 12A\nEighths: 11\nSetting: INT\nTime: NIGHT\n"
+import /tests/helpers/text { line_breaks, message_of, sheet_text }
 
-// Returns the message for a sheet that's refused.
-fn refusal(text: Str) -> Text {
-  _ = parse("a.txt", text) catch e { return "{e}" }
-  "accepted"
-}
+const header: Text = sheet_text("12A", eighths: 11, setting: "INT", time: "NIGHT")
+
+fn refusal(text: Str) -> Text { message_of(() => parse("a.txt", text)) }
 
 test "a sheet gives a scene and its elements" {
   sheet = parse("a.txt", header + "Cast: 1 = Mara\nProp: P4 = Key: brass, #2\nVehicle: V1 = Van")
@@ -32,7 +30,7 @@ test "order, case, spacing, comments and line endings don't matter" {
 }
 
 test "no kind of line break lets a comment or a name swallow the next line" {
-  line_break = each("\n", "\r", "\r\n", "\u{b}", "\u{c}", "\u{85}", "\u{2028}", "\u{2029}")
+  line_break = each(line_breaks)
   lines = ["# Draft 3", "Cast: 1 = Mara", "Cast: 2 = Tom"]
   elements = parse("a.txt", header + lines.join(line_break)).elements
   expect elements.map(element => "{element.id} {element.name}") == ["1 Mara", "2 Tom"]

@@ -4,10 +4,11 @@ import grants { fake_folder }
 import io
 import stripboard
 import system { FakeDisk }
+import ./helpers/text { line_breaks, sheet_text }
 
 with Fs, Disk, FileInfo, FileControl = FakeDisk.new()
 
-const sheet = "Scene: 1\nEighths: 8\nSetting: INT\nTime: DAY\n"
+const sheet: Text = sheet_text("1")
 
 table Title    | text: Str                      | is_right: Bool {
   plain        | "stripboard 1"                 | true
@@ -19,17 +20,6 @@ table Title    | text: Str                      | is_right: Bool {
   split        | "stripboard\t1"                | false
   cut_short    | "stripboard"                   | false
 }
-
-const line_breaks: List<Text> = [
-  "\n",
-  "\r",
-  "\r\n",
-  "\u{b}",
-  "\u{c}",
-  "\u{85}",
-  "\u{2028}",
-  "\u{2029}",
-]
 
 // The last two are what's left of a line break that has lost a byte.
 const not_line_breaks: List<List<u8>> = [['0'], [','], [0], [0xc2, 0xa0], [0x85], [0xe2, 0x80]]

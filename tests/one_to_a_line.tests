@@ -4,21 +4,19 @@
 import grants { fake_folder }
 import stripboard
 import system { FakeDisk }
+import ./helpers/text { OnOneLine, sheet_text }
 
 with Fs, Disk, FileInfo, FileControl = FakeDisk.new()
 
 // Returns the names on the board of one sheet, or none if its fifth line is refused.
 fn names_from(line: Str) -> List<Text>? {
-  Fs.write_file("1.txt", "Scene: 1\nEighths: 8\nSetting: INT\nTime: DAY\n{line}")
+  Fs.write_file("1.txt", sheet_text("1", line))
   board = stripboard.from_folder(fake_folder().readable) catch stripboard.BadSheet { line: 5, .. } {
     return none
   }
 
   board.element_table().map(row => row.element.name)
 }
-
-type OnOneLine = Text
-  where it.chars.all(c => c is not '\n'..='\r' | '\u{85}' | '\u{2028}' | '\u{2029}')
 
 test "a line with two elements never makes a board" (
   category: stripboard.Category,
