@@ -3,26 +3,22 @@ import grants { fake_folder }
 import io
 import system { FakeDisk }
 import tasks
+import ./tests/helpers/disk {
+  expect_notes_to_survive_a_race, put_sheet, read_file, read_folder, scene_numbers, write_board,
+}
+import ./tests/helpers/text { message_of, sheet_text }
 
 with Fs, Disk, FileInfo, FileControl = FakeDisk.new()
 
-fn put_sheet(path: Str, number: Str, elements: Str = "") {
-  Fs.write_file(path, "Scene: {number}\nEighths: 8\nSetting: EXT\nTime: NIGHT\n{elements}")
-}
-
-fn scene_numbers() -> List<Text> {
-  from_folder(fake_folder().readable).strips().map(strip => strip.number)
-}
-
 test "every file is a sheet, whatever its name or subfolder" {
-  put_sheet("b.txt", "1")
-  put_sheet("a", "3")
-  put_sheet("act 2/night/c.sheet", "2")
+  Fs.write_file("b.txt", sheet_text("1"))
+  Fs.write_file("a", sheet_text("3"))
+  Fs.write_file("act 2/night/c.sheet", sheet_text("2"))
   expect scene_numbers() == ["1", "2", "3"]
 }
 
 test "hidden files, hidden folders and boards aren't sheets" {
-  put_sheet("1.txt", "1")
+  put_sheet("1")
   Fs.write_file(each(".DS_Store", ".git/config", "act 2/.2.txt.swp"), [0xff, 0])
   Fs.write_file("old board", "stripboard 1\n")
   expect scene_numbers() == ["1"]
@@ -30,19 +26,19 @@ test "hidden files, hidden folders and boards aren't sheets" {
 
 test "only a dot at the start of its name hides a file or a folder" {
   mark = each("_", "~", "#", "-", " ", "$", "\\.", "\u{2024}", "a.")
-  put_sheet("{mark}1", "1")
-  put_sheet("{mark}act/2", "2")
-  put_sheet("act/{mark}night/{mark}3{mark}", "3")
+  Fs.write_file("{mark}1", sheet_text("1"))
+  Fs.write_file("{mark}act/2", sheet_text("2"))
+  Fs.write_file("act/{mark}night/{mark}3{mark}", sheet_text("3"))
   expect scene_numbers() == ["1", "2", "3"]
 }
 
 test "a sheet deep in the folder is found" {
-  put_sheet("a/".repeat(40) + "1.txt", "1")
+  Fs.write_file("a/".repeat(40) + "1.txt", sheet_text("1"))
   expect scene_numbers() == ["1"]
 }
 
 test "a sheet that mentions a board is still a sheet" {
-  Fs.write_file("stripboard 1", "# stripboard 1\nScene: 1\nEighths: 8\nSetting: EXT\nTime: NIGHT")
+  Fs.write_file("stripboard 1", "# stripboard 1\n" + sheet_text("1"))
   expect scene_numbers() == ["1"]
 }
 
@@ -51,19 +47,19 @@ test "a folder with no sheets is refused" { expect scene_numbers() fails NoSheet
 expect "{NoSheets {}}" == "the folder has no breakdown sheets"
 
 test "a bad sheet is named by its path" {
-  put_sheet("1.txt", "1")
-  put_sheet("act 2/2.txt", "2", "Stunt: S1 = Fall")
+  put_sheet("1")
+  Fs.write_file("act 2/2.txt", sheet_text("2", "Stunt: S1 = Fall"))
   expect scene_numbers() fails BadSheet { file: "act 2/2.txt", line: 5, mistake: :unknown_line }
 }
 
 test "an empty file isn't passed over" {
-  put_sheet("1.txt", "1")
+  put_sheet("1")
   Fs.write_file("2.txt", "")
   expect scene_numbers() fails BadSheet { file: "2.txt", line: none, mistake: :missing(:scene) }
 }
 
 test "a sheet that can't be read isn't passed over" {
-  put_sheet("1.txt", "1")
+  put_sheet("1")
   Fs.write_file("2.txt", [0xff])
   expect scene_numbers() fails io.Error { path: "2.txt", reason: :not_utf8, .. }
 
@@ -73,16 +69,16 @@ test "a sheet that can't be read isn't passed over" {
 }
 
 test "whatever fails, a board has all of the scenes or isn't made" {
-  put_sheet("1.txt", "1")
-  put_sheet("act 2/2.txt", "2")
-  put_sheet("act 2/night/3.txt", "3")
+  put_sheet("1")
+  Fs.write_file("act 2/2.txt", sheet_text("2"))
+  Fs.write_file("act 2/night/3.txt", sheet_text("3"))
   numbers = simulate(scene_numbers) catch io.Error(_) { return }
   expect numbers == ["1", "2", "3"]
 }
 
 test "a subfolder that's renamed during a call doesn't lose its scenes" {
-  put_sheet("act 1/1.txt", "1")
-  put_sheet("act 2/2.txt", "2")
+  Fs.write_file("act 1/1.txt", sheet_text("1"))
+  Fs.write_file("act 2/2.txt", sheet_text("2"))
   (numbers, _) = simulate(
     only: [],
     () => tasks.all(
@@ -96,7 +92,7 @@ test "a subfolder that's renamed during a call doesn't lose its scenes" {
 
 test "whatever is moved during a call, a board has all of the scenes or isn't made" {
   for number, path in ["0.txt", "a/1.txt", "a/night/2.txt", "b/3.txt"] {
-    put_sheet(path, "{number}")
+    Fs.write_file(path, sheet_text("{number}"))
   }
 
   source = each<Path>("0.txt", "a/1.txt", "a/night/2.txt", "b/3.txt", "a/night", "b")
@@ -114,28 +110,22 @@ test "whatever is moved during a call, a board has all of the scenes or isn't ma
 }
 
 test "a board that appears during a call doesn't disturb it" {
-  put_sheet("a/1.txt", "1")
+  Fs.write_file("a/1.txt", sheet_text("1"))
   (numbers, _) = simulate(only: [], () => tasks.all(scene_numbers, () => write_board()))
   expect numbers == ["1"]
 }
 
-fn write_board(if_exists: IfExists = :refuse) -> Board {
-  write(fake_folder().readable, fake_folder(), "board", if_exists)
-}
-
-fn saved_board() -> Text? { (try Fs.files.get("board")).utf8_lossy() }
-
 test "the board is saved under the name that was given" {
-  put_sheet("1.txt", "1", "Cast: 1 = Mara")
+  put_sheet("1", "Cast: 1 = Mara")
   made = write_board(each(IfExists.all))
   expect made.total_eighths == 8
-  expect saved_board() == board_file.render(made)
+  expect read_file("board") == board_file.render(made)
   expect Fs.files.keys().sorted() == ["1.txt", "board"]
 }
 
 test "a conflict names both sheets, and nothing is written" {
-  put_sheet("1.txt", "1", "Cast: 1 = Mara")
-  put_sheet("2.txt", "2", each("Cast: 1 = Tom", "Cast: 2 = Mara"))
+  put_sheet("1", "Cast: 1 = Mara")
+  put_sheet("2", each("Cast: 1 = Tom", "Cast: 2 = Mara"))
   changes = Fs.changes_tried
   _ = write_board(each(IfExists.all)) catch Conflict(conflict) {
     expect "{conflict}".contains("in 1.txt") and "{conflict}".contains("in 2.txt")
@@ -147,46 +137,46 @@ test "a conflict names both sheets, and nothing is written" {
 }
 
 test "the director's order is only overwritten on request" {
-  put_sheet("1.txt", "1")
+  put_sheet("1")
   Fs.write_file("board", "stripboard 1\nreordered")
   expect write_board() fails io.Error { reason: :exists, .. }
-  expect saved_board() == "stripboard 1\nreordered"
+  expect read_file("board") == "stripboard 1\nreordered"
 
   made = write_board(:replace)
-  expect saved_board() == board_file.render(made)
+  expect read_file("board") == board_file.render(made)
 }
 
 test "a caller who doesn't choose keeps the board that's there" {
-  put_sheet("1.txt", "1")
+  put_sheet("1")
   Fs.write_file("board", "stripboard 1\nreordered")
   expect write(fake_folder().readable, fake_folder(), "board") fails io.Error {
     reason: :exists,
     ..,
   }
 
-  expect saved_board() == "stripboard 1\nreordered"
+  expect read_file("board") == "stripboard 1\nreordered"
 }
 
 test "the board can't be written outside the folder that was granted" {
-  put_sheet("1.txt", "1")
+  put_sheet("1")
   name = each("../board", "/tmp/board")
   expect write(fake_folder().readable, fake_folder(), name) fails io.Error { reason: :invalid, .. }
   expect Fs.files.keys() == ["1.txt"]
 }
 
 test "a full disk leaves the old board" {
-  put_sheet("1.txt", "1")
+  put_sheet("1")
   Fs.write_file("board", "stripboard 1\n")
   Fs.free_bytes = 0
   expect write_board(:replace) fails io.Error { reason: :full, .. }
-  expect saved_board() == "stripboard 1\n"
+  expect read_file("board") == "stripboard 1\n"
 }
 
 test "a power cut leaves the old board or the new one" {
-  put_sheet("1.txt", "1")
+  put_sheet("1")
   before = board_file.render(write_board())
-  put_sheet("2.txt", "2")
-  after = board_file.render(from_folder(fake_folder().readable))
+  put_sheet("2")
+  after = board_file.render(read_folder())
 
   Disk.power_loss_after = each(0..10)
   is_saved = {
@@ -197,11 +187,11 @@ test "a power cut leaves the old board or the new one" {
   }
 
   Disk.restart(each(0..10))
-  expect saved_board() == after or (not is_saved and saved_board() == before)
+  expect read_file("board") == after or (not is_saved and read_file("board") == before)
 }
 
 test "of several callers that write one board at once, exactly one succeeds" {
-  put_sheet("1.txt", "1")
+  put_sheet("1")
 
   // A caller that loses gets :busy while the winner is still saving, and :exists afterward.
   outcomes = tasks.map([1, 2, 3], _ => {
@@ -214,11 +204,11 @@ test "of several callers that write one board at once, exactly one succeeds" {
   })
 
   expect outcomes.count(is_saved => is_saved) == 1
-  expect saved_board() == board_file.render(from_folder(fake_folder().readable))
+  expect read_file("board") == board_file.render(read_folder())
 }
 
 test "of several callers with different sheets, the one that succeeds has its board saved" {
-  for number in 1..=3 { put_sheet("{number}.txt", "{number}") }
+  for number in 1..=3 { put_sheet("{number}") }
 
   made = simulate(only: [], () => tasks.map([1, 2, 3], number => {
     own = fake_folder().restrict_to(["{number}.txt"])
@@ -228,20 +218,20 @@ test "of several callers with different sheets, the one that succeeds has its bo
     }
   }))
 
-  expect made.filter_map(outcome => outcome).map(won => some(board_file.render(won)))
-    == [saved_board()]
+  expect made.filter_map(outcome => outcome).map(won => board_file.render(won))
+    == [read_file("board")]
 }
 
 test "whatever fails, the director's order is kept" {
-  put_sheet("1.txt", "1")
+  put_sheet("1")
   Fs.write_file("board", "stripboard 1\nreordered")
   expect simulate(() => write_board()) fails io.Error { .. }
-  expect saved_board() == "stripboard 1\nreordered"
+  expect read_file("board") == "stripboard 1\nreordered"
 }
 
 test "a caller can search a board for any text" (text: Text) {
-  put_sheet("1.txt", "1", "Cast: 1 = Mara")
-  made = from_folder(fake_folder().readable)
+  put_sheet("1", "Cast: 1 = Mara")
+  made = read_folder()
   row = made.element_table()[0]
   expect row.scenes.has(text) == (text == "1")
   expect made.strips().map(strip => strip.number).has(text) == (text == "1")
@@ -260,7 +250,7 @@ test "a line with two elements, or with a comment after its element, is a bad sh
     "Cast: 1 = # to be cast",
   )
 
-  put_sheet("1.txt", "1", line)
+  put_sheet("1", line)
   expect write_board() fails BadSheet { file: "1.txt", line: 5, .. }
   expect Fs.files.keys() == ["1.txt"]
 }
@@ -274,7 +264,7 @@ test "a name may have a # before a digit or inside a word, and a comment may hav
     "Prop: P2 = C# tuning fork",
   ]
 
-  put_sheet("1.txt", "1", lines.join("\n"))
+  put_sheet("1", lines.join("\n"))
   rows = write_board().element_table()
   expect rows.map(row => "{row.element.id} {row.element.name}")
     == ["7 Guard #2", "8 #1 Fan", "P1 Key: brass, #2", "P2 C# tuning fork"]
@@ -298,21 +288,21 @@ fn spreadsheet_board() -> List<u8> {
 }
 
 test "a board that has been through a spreadsheet isn't a sheet" {
-  put_sheet("1.txt", "1")
+  put_sheet("1")
   Fs.write_file("old.txt", spreadsheet_board())
   made = write_board()
   expect made.strips().size == 1 and made.total_eighths == 8
 }
 
 test "a file that only begins like a board is a bad sheet" {
-  put_sheet("1.txt", "1")
+  put_sheet("1")
   Fs.write_file("old.txt", "stripboard 10\n")
   expect write_board() fails BadSheet { file: "old.txt", line: 1, .. }
 }
 
 // Writes a sheet that a comment pads to this many bytes.
 fn put_padded_sheet(size: Size) {
-  Fs.write_file("1.txt", "Scene: 1\nEighths: 8\nSetting: INT\nTime: DAY\n# ".pad_end(size, 'x'))
+  Fs.write_file("1.txt", sheet_text("1", "# ").pad_end(size, 'x'))
 }
 
 test "a sheet may have 1,048,576 bytes and no more" {
@@ -330,43 +320,42 @@ test "a file that's too large is told the limit, even if it isn't text" {
 }
 
 test "a caller's own limit on a file's size isn't blamed on the sheet" {
-  put_sheet("1.txt", "1")
+  put_sheet("1")
   limited = fake_folder().with_max_file_size(10)
   expect from_folder(limited.readable) fails io.Error { path: "1.txt", reason: :too_large, .. }
 }
 
 test "a board or a hidden file may be larger than a sheet" {
-  put_sheet("1.txt", "1")
+  put_sheet("1")
   Fs.write_file("old.txt", "stripboard 1".pad_end(2_000_000, each('\n', '\t')))
   Fs.write_file(".scout.mov", List.filled(2_000_000, u8(0)))
   expect scene_numbers() == ["1"]
 }
 
-// Returns the message that replacing a file fails with.
-fn refusal_to_replace(name: Str) -> Text {
-  // The sheets are in one folder and the output in another, unless the name is the sheet's.
-  sheets = fake_folder().restrict_to(["1.txt"])
-  _ = write(sheets.readable, fake_folder(), name, :replace) catch e { return "{e}" }
-  "replaced"
+// Only 1.txt counts as a sheet, as if the other files were in an output folder of their own.
+fn replace_file(name: Str) -> Board {
+  write(fake_folder().restrict_to(["1.txt"]).readable, fake_folder(), name, :replace)
 }
 
 test "replacing destroys neither a sheet nor someone's notes" {
-  put_sheet("1.txt", "1")
+  put_sheet("1")
   Fs.write_file("notes.txt", "Call the caterer")
   before = copy Fs.files
   name = each("1.txt", "notes.txt")
-  expect refusal_to_replace(name) == "{name} isn't a board, so it wasn't replaced or updated"
+  expect message_of(() => replace_file(name))
+    == "{name} isn't a board, so it wasn't replaced or updated"
   expect Fs.files == before
 }
 
 test "a bad sheet is reported before a file that's in the way" {
-  put_sheet("1.txt", "1", "Porp: P1 = Key")
+  put_sheet("1", "Porp: P1 = Key")
   Fs.write_file("notes.txt", "Call the caterer")
-  expect refusal_to_replace(each("1.txt", "notes.txt")).starts_with("1.txt:5: expected Scene:")
+  name = each("1.txt", "notes.txt")
+  expect message_of(() => replace_file(name)).starts_with("1.txt:5: expected Scene:")
 }
 
 test "a board from a spreadsheet, or an empty file, is replaced only on request" {
-  put_sheet("1.txt", "1")
+  put_sheet("1")
   contents = each(spreadsheet_board(), [])
   Fs.write_file("board", contents)
 
@@ -375,12 +364,12 @@ test "a board from a spreadsheet, or an empty file, is replaced only on request"
   expect write(sheets.readable, fake_folder(), "board") fails io.Error { reason: :exists, .. }
   expect Fs.files["board"] == contents
 
-  made = write(sheets.readable, fake_folder(), "board", :replace)
-  expect saved_board() == board_file.render(made)
+  made = replace_file("board")
+  expect read_file("board") == board_file.render(made)
 }
 
 test "a file that can't be read isn't replaced" {
-  put_sheet("1.txt", "1")
+  put_sheet("1")
   Fs.write_file(".board", "stripboard 1\nreordered")
   file_details.chmod(".board", 0o200)
   expect write(fake_folder().readable, fake_folder(), ".board", :replace) fails io.Error {
@@ -393,35 +382,19 @@ test "a file that can't be read isn't replaced" {
 }
 
 test "whatever fails, a file that isn't a board is kept" {
-  put_sheet("1.txt", "1")
+  put_sheet("1")
   before = copy Fs.files
-  expect simulate(() => refusal_to_replace("1.txt")) != "replaced"
+  expect simulate(() => replace_file("1.txt")) fails _
   expect Fs.files == before
 }
 
 test "a file that takes a free name during a call isn't overwritten" {
-  put_sheet("1.txt", "1")
-  Fs.write_file(".draft", "Call the caterer")
-  (_, is_moved) = simulate(
-    only: [],
-    () => tasks.all(
-      () => refusal_to_replace("notes.txt"),
-      () => {
-        {
-          io.rename_new(".draft", "notes.txt")
-          true
-        } catch io.Error { reason: :exists, .. } {
-          false
-        }
-      },
-    ),
-  )
-
-  expect Fs.files[if is_moved { "notes.txt" } else { ".draft" }] == "Call the caterer".bytes
+  put_sheet("1")
+  expect_notes_to_survive_a_race("notes.txt", () => replace_file("notes.txt"))
 }
 
 test "several callers can replace one board at once" {
-  for number in 1..=3 { put_sheet("{number}.txt", "{number}") }
+  for number in 1..=3 { put_sheet("{number}") }
 
   Fs.write_file("board", "stripboard 1\n")
   made = simulate(only: [], () => tasks.map([1, 2, 3], number => {
@@ -429,5 +402,5 @@ test "several callers can replace one board at once" {
     write(own.readable, fake_folder(), "board", :replace)
   }))
 
-  expect made.any(board => saved_board() == board_file.render(board))
+  expect made.any(board => read_file("board") == board_file.render(board))
 }

@@ -4,6 +4,7 @@ import grants { fake_folder }
 import io
 import stripboard
 import system { FakeDisk }
+import ./helpers/disk { put_sheet, read_file, read_folder }
 import ./helpers/text { line_breaks, sheet_text }
 
 with Fs, Disk, FileInfo, FileControl = FakeDisk.new()
@@ -27,9 +28,9 @@ const not_line_breaks: List<List<u8>> = [['0'], [','], [0], [0xc2, 0xa0], [0x85]
 // Expects a board to be passed over and replaced, and any other file to be refused and kept. An
 // empty file may be replaced too.
 fn expect_board(contents: [u8], is_board: Bool) {
-  Fs.write_file("1.txt", sheet)
+  put_sheet("1")
   Fs.write_file("old", contents)
-  is_passed_over = (stripboard.from_folder(fake_folder().readable).total_eighths == 8) catch e {
+  is_passed_over = (read_folder().total_eighths == 8) catch e {
     expect e is stripboard.BadSheet { file: "old", .. }
       or e is io.Error { path: "old", reason: :not_utf8, .. }
     false
@@ -48,9 +49,9 @@ fn expect_board(contents: [u8], is_board: Bool) {
 }
 
 test "a board can be told from a sheet" {
-  Fs.write_file("1.txt", sheet)
+  put_sheet("1")
   _ = stripboard.write(fake_folder().readable, fake_folder(), "old")
-  expect_board(fake_folder().readable.read_text("old").replace("\n", each("\n", "\r\n")), true)
+  expect_board(read_file("old").replace("\n", each("\n", "\r\n")), true)
   expect_board(each("", "Scene: 1\nstripboard 1"), false)
 }
 

@@ -1,19 +1,17 @@
 // A value runs to the end of its line, so whatever else is typed there must be refused and not
 // taken for a part of it.
 
-import grants { fake_folder }
 import stripboard
 import system { FakeDisk }
-import ./helpers/text { OnOneLine, sheet_text }
+import ./helpers/disk { put_sheet, read_folder }
+import ./helpers/text { OnOneLine }
 
 with Fs, Disk, FileInfo, FileControl = FakeDisk.new()
 
 // Returns the names on the board of one sheet, or none if its fifth line is refused.
 fn names_from(line: Str) -> List<Text>? {
-  Fs.write_file("1.txt", sheet_text("1", line))
-  board = stripboard.from_folder(fake_folder().readable) catch stripboard.BadSheet { line: 5, .. } {
-    return none
-  }
+  put_sheet("1", line)
+  board = read_folder() catch stripboard.BadSheet { line: 5, .. } { return none }
 
   board.element_table().map(row => row.element.name)
 }
@@ -45,7 +43,7 @@ fn expect_no_line_to_take(extra: Str) {
     var lines = copy every_kind_of_line
     lines[at] += extra
     Fs.write_file("1.txt", lines.join("\n"))
-    _ = stripboard.from_folder(fake_folder().readable) catch stripboard.BadSheet(e) {
+    _ = read_folder() catch stripboard.BadSheet(e) {
       expect e.line == at + 1
       continue
     }

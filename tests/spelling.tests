@@ -1,10 +1,10 @@
 // Which spellings are the same name, ID or scene number. The proofs about conflicts take that as
 // given, so it's tested here, by what a caller gets for two sheets.
 
-import grants { fake_folder }
 import stripboard
 import system { FakeDisk }
 import unicode
+import ./helpers/disk { read_folder }
 
 with Fs, Disk, FileInfo, FileControl = FakeDisk.new()
 
@@ -12,7 +12,7 @@ with Fs, Disk, FileInfo, FileControl = FakeDisk.new()
 fn outcome(first: Str, second: Str) -> Text {
   Fs.write_file("a", "Eighths: 8\nSetting: INT\nTime: DAY\n{first}")
   Fs.write_file("b", "Eighths: 8\nSetting: INT\nTime: DAY\n{second}")
-  board = stripboard.from_folder(fake_folder().readable) catch stripboard.Conflict(conflict) {
+  board = read_folder() catch stripboard.Conflict(conflict) {
     return match conflict {
       :one_id_for_two_elements(_, _) => "one ID"
       :two_ids_for_one_element(_, _) => "two IDs"
@@ -129,7 +129,7 @@ test "angle quotes, and hyphens typed for a dash, don't hide a conflict" {
 
   for (first, second) in [(a, b), (b, a)] {
     expect outcome_of_props("P2 = {first}", "P3 = {second}") == "two IDs"
-    expect stripboard.from_folder(fake_folder().readable) fails stripboard.Conflict(
+    expect read_folder() fails stripboard.Conflict(
       :two_ids_for_one_element(
         stripboard.Mention { file: "a", .. },
         stripboard.Mention { file: "b", .. },
@@ -137,7 +137,7 @@ test "angle quotes, and hyphens typed for a dash, don't hide a conflict" {
     )
 
     expect outcome_of_props("P2 = {first}", "P2 = {second}") == "1 row"
-    row = stripboard.from_folder(fake_folder().readable).element_table()[0]
+    row = read_folder().element_table()[0]
     expect row.element.name == first.replace("\u{a0}", " ") and row.scenes == ["1", "2"]
   }
 }

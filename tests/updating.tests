@@ -3,9 +3,11 @@
 import file_details
 import grants { fake_folder }
 import io
-import stripboard { BadBoard, Scene, Update }
+import stripboard { BadBoard, Update }
 import system { FakeDisk }
 import tasks
+import ./helpers/disk { expect_notes_to_survive_a_race, numbers, put_sheet, read_file }
+import ./helpers/text { message_of }
 
 with Fs, Disk, FileInfo, FileControl = FakeDisk.new()
 
@@ -56,16 +58,11 @@ fn new_board() -> Text {
   file_of([13, 9, 8, 11].map(number => directors_lines[number - 7]))
 }
 
-fn put_sheet(number: Str, setting: Str, time: Str, eighths: Int, elements: Str = "") {
-  text = "Scene: {number}\nEighths: {eighths}\nSetting: {setting}\nTime: {time}\n{elements}"
-  Fs.write_file("{number}.txt", text)
-}
-
 fn put_sheets() {
-  put_sheet("1", "INT", "DAY", 11, mara)
-  put_sheet("2", "EXT", "DAY", 3, mara)
-  put_sheet("3", "EXT", "NIGHT", 18, mara)
-  put_sheet("4", "INT", "NIGHT", 5, "Prop: P1 = Key")
+  put_sheet("1", mara, 11, "INT", "DAY")
+  put_sheet("2", mara, 3, "EXT", "DAY")
+  put_sheet("3", mara, 18, "EXT", "NIGHT")
+  put_sheet("4", "Prop: P1 = Key", 5, "INT", "NIGHT")
 }
 
 // The board is in a hidden folder, which keeps it apart from the sheets.
@@ -80,9 +77,7 @@ fn update(name: Str = path) -> Update {
   stripboard.update(fake_folder().readable, fake_folder(), name)
 }
 
-fn saved(name: Str = path) -> Text { fake_folder().readable.read_text(name) }
-
-fn numbers(scenes: [Scene]) -> List<Text> { scenes.map(scene => scene.number) }
+fn saved() -> Text { read_file(path) }
 
 fn has_no_news(result: Update) -> Bool {
   result.added == [] and result.dropped == [] and result.changed == [] and result.renumbered == []
@@ -91,12 +86,9 @@ fn has_no_news(result: Update) -> Bool {
 // Returns the message that an update fails with, having checked that it changed nothing.
 fn refusal() -> Text {
   before = copy Fs.files
-  _ = update() catch problem {
-    expect Fs.files == before
-    return "{problem}"
-  }
-
-  panic("the board was updated")
+  message = message_of(() => update())
+  expect Fs.files == before
+  message
 }
 
 test "an update numbers the days and adds them up, and a second one changes nothing" {
@@ -105,7 +97,7 @@ test "an update numbers the days and adds them up, and a second one changes noth
   Fs.write_file(name, directors_board())
   for _ in 0..2 {
     result = update(name)
-    expect saved(name) == updated_board()
+    expect read_file(name) == updated_board()
     expect result.board.total_eighths == 37 and has_no_news(result)
     expect numbers(result.board.strips()) == ["3", "2", "4", "1"]
     expect result.board.days().map(day => (numbers(day.scenes).join(" "), day.eighths))
@@ -118,9 +110,9 @@ test "an update numbers the days and adds them up, and a second one changes noth
 test "a revision drops, changes and adds strips" {
   set_up()
   io.remove("4.txt")
-  put_sheet("2", "INT", "NIGHT", 7, mara)
-  put_sheet("2A", "EXT", "DAY", 4, mara)
-  put_sheet("A1", "INT", "DAY", 2)
+  put_sheet("2", mara, 7, "INT", "NIGHT")
+  put_sheet("2A", mara, 4, "EXT", "DAY")
+  put_sheet("A1", "", 2, "INT", "DAY")
   result = update()
   lines: List<Text> = [
     "# Harbor",
@@ -175,9 +167,9 @@ test "a board with nothing between its headings becomes a new board" {
 
 test "the total and the table are made afresh from the sheets" {
   set_up(updated_board().replace("eighths\t37", "eighths\t99"))
-  put_sheet("1", "INT", "DAY", 11)
-  put_sheet("2", "EXT", "DAY", 3, "Cast: 1 = MARA")
-  put_sheet("4", "INT", "NIGHT", 5, mara)
+  put_sheet("1", "", 11, "INT", "DAY")
+  put_sheet("2", "Cast: 1 = MARA", 3, "EXT", "DAY")
+  put_sheet("4", mara, 5, "INT", "NIGHT")
   expect has_no_news(update())
   expect saved() == updated_board().replace(rows.join("\n"), "1\tcast\tMARA\t2, 3, 4")
 }
@@ -214,17 +206,17 @@ test "the package's own comments are passed over anywhere, unless they're reword
 
 test "an update takes the longest total that fits, and no more" {
   set_up(updated_board())
-  put_sheet("3", "EXT", "NIGHT", 9223372036854775788, mara)
+  put_sheet("3", mara, 9223372036854775788, "EXT", "NIGHT")
   result = update()
   expect result.board.total_eighths == 9223372036854775807 and result.changed == ["3"]
   expect result.board.days()[0].eighths == 9223372036854775791
 
   set_up(updated_board())
-  put_sheet("3", "EXT", "NIGHT", 9223372036854775789, mara)
+  put_sheet("3", mara, 9223372036854775789, "EXT", "NIGHT")
   expect update() fails stripboard.TooLong {}
 
   // A conflict is reported before the length.
-  put_sheet("3", "EXT", "NIGHT", 9223372036854775789, "Cast: 1 = Ines")
+  put_sheet("3", "Cast: 1 = Ines", 9223372036854775789, "EXT", "NIGHT")
   expect update() fails stripboard.Conflict(_)
   expect saved() == updated_board()
 }
@@ -371,7 +363,7 @@ test "a board that's cut off fails the update" {
 test "a free name gets a new board" {
   set_up()
   result = update("free")
-  expect saved("free") == new_board()
+  expect read_file("free") == new_board()
   expect result.board.days().is_empty() and numbers(result.board.unscheduled()) == result.added
   expect result.added == ["1", "2", "3", "4"] and result.dropped == [] and result.changed == []
 }
@@ -389,7 +381,7 @@ test "replacing starts again in script order, whatever the director wrote" {
 
 test "the sheets' problems come first" {
   set_up(each(directors_board(), directors_board([(10, "Lunch")]), "Call the caterer"))
-  put_sheet("4", "INT", "NIGHT", 5, "Prop: P1 = Key\nCast: 1 = Ines")
+  put_sheet("4", "Prop: P1 = Key\nCast: 1 = Ines", 5, "INT", "NIGHT")
   expect refusal() == `ID 1 is cast "Mara" in 1.txt, but cast "Ines" in 4.txt`
   expect update() fails stripboard.Conflict(_)
 }
@@ -399,7 +391,7 @@ test "a bad Was line, or a second one, fails at its line" {
   (lines, number) =
     each<(Str, Int)>(("Was:", 6), ("Was: 8, 9", 6), ("Was: scene 8", 6), ("Was: 8\nWas: 8", 7))
 
-  put_sheet("4", "INT", "NIGHT", 5, "Prop: P1 = Key\n{lines}")
+  put_sheet("4", "Prop: P1 = Key\n{lines}", 5, "INT", "NIGHT")
   expect refusal().starts_with("4.txt:{number}: ")
   expect update() fails stripboard.BadSheet { file: "4.txt", .. }
 }
@@ -407,10 +399,10 @@ test "a bad Was line, or a second one, fails at its line" {
 test "a scene number with a = fails at its line, on a sheet or on the board" {
   set_up(updated_board())
   cast = "Cast:1=Mara;Cast:2=Tom"
-  Fs.write_file("4.txt", saved("4.txt").replace("Scene: 4", "Scene:4;{cast}"))
+  Fs.write_file("4.txt", read_file("4.txt").replace("Scene: 4", "Scene:4;{cast}"))
   expect update() fails stripboard.BadSheet { file: "4.txt", line: 1, .. }
 
-  put_sheet("4", "INT", "NIGHT", 5, "Prop: P1 = Key\nWas:8;{cast}")
+  put_sheet("4", "Prop: P1 = Key\nWas:8;{cast}", 5, "INT", "NIGHT")
   expect update() fails stripboard.BadSheet { file: "4.txt", line: 6, .. }
   expect saved() == updated_board()
 
@@ -430,7 +422,8 @@ test "a power cut leaves the director's board or the updated one" {
   Disk.power_loss_after = each(0..10)
   is_saved = has_no_news(update("board")) catch io.Error(_) { false }
   Disk.restart(each(0..10))
-  expect saved("board") == updated_board() or (not is_saved and saved("board") == directors_board())
+  expect read_file("board") == updated_board()
+    or (not is_saved and read_file("board") == directors_board())
 }
 
 test "a board that can't be read, or saved, stays as it was" {
@@ -446,27 +439,12 @@ test "several callers can update one board at once" {
   put_sheets()
   Fs.write_file("board", directors_board())
   results = simulate(only: [], () => tasks.map([1, 2, 3], _ => update("board")))
-  expect results.all(has_no_news) and saved("board") == updated_board()
+  expect results.all(has_no_news) and read_file("board") == updated_board()
 }
 
 test "an update doesn't overwrite a file that takes a free name during the call" {
-  set_up("Call the caterer")
-  (_, is_moved) = simulate(
-    only: [],
-    () => tasks.all(
-      () => some(update(".free")) catch _ { none },
-      () => {
-        {
-          io.rename_new(path, ".free")
-          true
-        } catch io.Error { reason: :exists, .. } {
-          false
-        }
-      },
-    ),
-  )
-
-  expect saved(if is_moved { ".free" } else { path }) == "Call the caterer"
+  put_sheets()
+  expect_notes_to_survive_a_race(".free", () => update(".free"))
 }
 
 // Opens the board as an editor does to save it, which empties it.
@@ -526,7 +504,7 @@ fn renumberings(result: Update) -> List<Text> {
 // Changes scene 4's sheet to scene 1A's, with this line added.
 fn move_scene_4(line: Str = "Was: 4") {
   io.remove("4.txt")
-  put_sheet("1A", "INT", "NIGHT", 5, "Prop: P1 = Key\n{line}")
+  put_sheet("1A", "Prop: P1 = Key\n{line}", 5, "INT", "NIGHT")
 }
 
 fn expect_second_update_to_change_nothing() {
@@ -549,8 +527,8 @@ test "renumbered strips are listed in the board's order, and as changed by their
   set_up(updated_board())
   io.remove("2.txt")
   io.remove("3.txt")
-  put_sheet("5", "INT", "NIGHT", 7, "{mara}\nWAS: 002")
-  put_sheet("6", "EXT", "NIGHT", 18, "{mara}\nWas: 3")
+  put_sheet("5", "{mara}\nWAS: 002", 7, "INT", "NIGHT")
+  put_sheet("6", "{mara}\nWas: 3", 18, "EXT", "NIGHT")
   result = update()
   lines: List<Text> = [
     "# Harbor",
@@ -575,8 +553,8 @@ fn after_first_day(lines: [Text]) -> List<Text> {
 test "of several scenes that could take over a strip, the first in script order does" {
   set_up(updated_board())
   io.remove("4.txt")
-  put_sheet("4B", "INT", "NIGHT", 2, "Was: 4")
-  put_sheet("4A", "INT", "NIGHT", 4, "Was: 4")
+  put_sheet("4B", "Was: 4", 2, "INT", "NIGHT")
+  put_sheet("4A", "Was: 4", 4, "INT", "NIGHT")
   io.rename("4A.txt", each<Path>("0.txt", "z.txt"))
   result = update()
   lines = after_first_day([
@@ -595,8 +573,8 @@ test "of several scenes that could take over a strip, the first in script order 
 test "Was has no effect if the scene has a strip, or its earlier number has none" {
   set_up(updated_board())
   io.remove("4.txt")
-  put_sheet("1", "INT", "DAY", 11, "{mara}\nWas: 4")
-  put_sheet("7", "EXT", "DAY", 2, "Was: {each(99, 7)}")
+  put_sheet("1", "{mara}\nWas: 4", 11, "INT", "DAY")
+  put_sheet("7", "Was: {each(99, 7)}", 2, "EXT", "DAY")
   result = update()
   lines = after_first_day(["end of day\t2\t0", "1\twhite\tINT\tDAY\t11", "7\tyellow\tEXT\tDAY\t2"])
   expect saved() == file_of(lines, 34, rows[..1])
@@ -607,10 +585,10 @@ test "Was has no effect if the scene has a strip, or its earlier number has none
 
 test "a scene that still has a sheet doesn't lose its strip to another" {
   set_up(updated_board())
-  put_sheet("1A", "INT", "NIGHT", 2, "Was: 4")
+  put_sheet("1A", "Was: 4", 2, "INT", "NIGHT")
 
   // It's kept even if its own sheet says that it had another number.
-  put_sheet("4", "INT", "NIGHT", 5, "Prop: P1 = Key\n{each("", "Was: 3", "Was: 4")}")
+  put_sheet("4", "Prop: P1 = Key\n{each("", "Was: 3", "Was: 4")}", 5, "INT", "NIGHT")
   result = update()
   lines = after_first_day([
     "4\tblue\tINT\tNIGHT\t5",
@@ -627,8 +605,8 @@ test "a scene that still has a sheet doesn't lose its strip to another" {
 
 test "when two scenes swap numbers, each strip stays with its number" {
   set_up(updated_board())
-  put_sheet("3", "INT", "NIGHT", 5, "Prop: P1 = Key\nWas: 4")
-  put_sheet("4", "EXT", "NIGHT", 18, "{mara}\nWas: 3")
+  put_sheet("3", "Prop: P1 = Key\nWas: 4", 5, "INT", "NIGHT")
+  put_sheet("4", "{mara}\nWas: 3", 18, "EXT", "NIGHT")
   result = update()
   lines: List<Text> = [
     "# Harbor",
@@ -655,12 +633,12 @@ test "Was changes nothing on a new or replaced board" {
   set_up(updated_board())
   move_scene_4("")
   without = stripboard.write(fake_folder().readable, fake_folder(), ".without")
-  put_sheet("1A", "INT", "NIGHT", 5, "Prop: P1 = Key\nWas: 4")
+  put_sheet("1A", "Prop: P1 = Key\nWas: 4", 5, "INT", "NIGHT")
   replaced = stripboard.write(fake_folder().readable, fake_folder(), path, :replace)
   expect numbers(replaced.strips()) == ["1", "1A", "2", "3"]
-  expect replaced.strips() == without.strips() and saved() == saved(".without")
+  expect replaced.strips() == without.strips() and saved() == read_file(".without")
 
   result = update("free")
-  expect saved("free") == saved(".without")
+  expect read_file("free") == read_file(".without")
   expect result.added == ["1", "1A", "2", "3"] and result.renumbered == []
 }
