@@ -6,98 +6,21 @@ import io
 import stripboard { BadBoard, Update }
 import system { FakeDisk }
 import tasks
+import ./helpers/directors_board {
+  after_first_day, directors_board, directors_lines, file_of, has_no_news, mara, new_board,
+  new_lines, path, put_sheets, refusal, rows, saved, set_up, typed_breaks, update,
+}
 import ./helpers/disk { expect_notes_to_survive_a_race, numbers, put_sheet, read_file }
-import ./helpers/text { message_of }
 
 with Fs, Disk, FileInfo, FileControl = FakeDisk.new()
-
-const mara = "Cast: 1 = Mara"
-
-// These are lines 7 to 13 of the director's board.
-const directors_lines: List<Text> = [
-  "# Harbor",
-  "3\tgreen\tEXT\tNIGHT\t18",
-  "2\tyellow\tEXT\tDAY\t3",
-  "End of day 1",
-  "4\tblue\tINT\tNIGHT\t5",
-  "end of day",
-  "1\twhite\tINT\tDAY\t11",
-]
-
-const rows: List<Text> = ["1\tcast\tMara\t1, 2, 3", "P1\tprop\tKey\t4"]
-
-fn file_of(lines: [Text], total: Int = 37, table_rows: [Text] = rows) -> Text {
-  """
-    stripboard 1
-    total eighths\t{total}
-
-    [strips]
-    # Move these lines into shooting order.
-    # scene\tcolor\tsetting\ttime\teighths
-    {lines.join("\n")}
-
-    [elements]
-    # id\tcategory\tname\tscenes
-    {table_rows.join("\n")}
-
-    """
-}
-
-// Returns the director's board with the lines of these numbers changed.
-fn directors_board(edits: [(Int, Str)] = []) -> Text {
-  var lines = copy directors_lines
-  for (number, line) in edits { lines[number - 7] = line }
-  file_of(lines)
-}
-
-fn updated_board() -> Text {
-  directors_board([(10, "end of day\t1\t21"), (12, "end of day\t2\t5")])
-}
-
-fn new_board() -> Text {
-  file_of([13, 9, 8, 11].map(number => directors_lines[number - 7]))
-}
-
-fn put_sheets() {
-  put_sheet("1", mara, 11, "INT", "DAY")
-  put_sheet("2", mara, 3, "EXT", "DAY")
-  put_sheet("3", mara, 18, "EXT", "NIGHT")
-  put_sheet("4", "Prop: P1 = Key", 5, "INT", "NIGHT")
-}
-
-// The board is in a hidden folder, which keeps it apart from the sheets.
-const path = ".schedule/board"
-
-fn set_up(contents: [u8] = directors_board()) {
-  put_sheets()
-  Fs.write_file(path, contents)
-}
-
-fn update(name: Str = path) -> Update {
-  stripboard.update(fake_folder().readable, fake_folder(), name)
-}
-
-fn saved() -> Text { read_file(path) }
-
-fn has_no_news(result: Update) -> Bool {
-  result.added == [] and result.dropped == [] and result.changed == [] and result.renumbered == []
-}
-
-// Returns the message that an update fails with, having checked that it changed nothing.
-fn refusal() -> Text {
-  before = copy Fs.files
-  message = message_of(() => update())
-  expect Fs.files == before
-  message
-}
 
 test "an update numbers the days and adds them up, and a second one changes nothing" {
   put_sheets()
   name = each(path, "board")
-  Fs.write_file(name, directors_board())
+  Fs.write_file(name, directors_board(typed_breaks))
   for _ in 0..2 {
     result = update(name)
-    expect read_file(name) == updated_board()
+    expect read_file(name) == directors_board()
     expect result.board.total_eighths == 37 and has_no_news(result)
     expect numbers(result.board.strips()) == ["3", "2", "4", "1"]
     expect result.board.days().map(day => (numbers(day.scenes).join(" "), day.eighths))
@@ -108,7 +31,7 @@ test "an update numbers the days and adds them up, and a second one changes noth
 }
 
 test "a revision drops, changes and adds strips" {
-  set_up()
+  set_up(directors_board(typed_breaks))
   io.remove("4.txt")
   put_sheet("2", mara, 7, "INT", "NIGHT")
   put_sheet("2A", mara, 4, "EXT", "DAY")
@@ -152,30 +75,29 @@ test "the sheets win over the director's edits to strips" {
 test "deleted strips come back unscheduled, and leave their days empty" {
   set_up(file_of(["# Harbor", "end of day\t1\t21", "end of day\t2\t5"]))
   result = update()
-  strips = [13, 9, 8, 11].map(number => directors_lines[number - 7])
-  expect saved() == file_of(["# Harbor", "end of day\t1\t0", "end of day\t2\t0"] + strips)
+  expect saved() == file_of(["# Harbor", "end of day\t1\t0", "end of day\t2\t0"] + new_lines())
   expect result.board.days().map(day => day.scenes.size) == [0, 0]
   expect result.added == ["1", "2", "3", "4"]
     and numbers(result.board.unscheduled()) == result.added
 }
 
 test "a board with nothing between its headings becomes a new board" {
-  set_up(updated_board().replace(updated_board().lines()[6..13].join("\n") + "\n", ""))
+  set_up(directors_board().replace("{directors_lines.join("\n")}\n", ""))
   _ = update()
   expect saved() == new_board()
 }
 
 test "the total and the table are made afresh from the sheets" {
-  set_up(updated_board().replace("eighths\t37", "eighths\t99"))
+  set_up(directors_board().replace("eighths\t37", "eighths\t99"))
   put_sheet("1", "", 11, "INT", "DAY")
   put_sheet("2", "Cast: 1 = MARA", 3, "EXT", "DAY")
   put_sheet("4", mara, 5, "INT", "NIGHT")
   expect has_no_news(update())
-  expect saved() == updated_board().replace(rows.join("\n"), "1\tcast\tMARA\t2, 3, 4")
+  expect saved() == directors_board().replace(rows.join("\n"), "1\tcast\tMARA\t2, 3, 4")
 }
 
 test "a dropped scene whose sheet comes back is unscheduled" {
-  set_up(updated_board())
+  set_up()
   io.rename("4.txt", ".4.txt")
   expect update().dropped == ["4"]
 
@@ -195,45 +117,46 @@ test "the package's own comments are passed over anywhere, unless they're reword
   columns = "# scene\tcolor\tsetting\ttime\teighths\n"
   reworded = "# Move these lines, please."
   set_up(
-    updated_board()
+    directors_board()
       .replace("# Move these lines into shooting order.\n{columns}", "{reworded}\n")
       .replace("DAY\t11\n", "DAY\t11\n{columns}")
   )
 
   expect has_no_news(update())
-  expect saved() == updated_board().replace("# Harbor", "{reworded}\n# Harbor")
+  expect saved() == directors_board().replace("# Harbor", "{reworded}\n# Harbor")
 }
 
 test "an update takes the longest total that fits, and no more" {
-  set_up(updated_board())
+  set_up()
   put_sheet("3", mara, 9223372036854775788, "EXT", "NIGHT")
   result = update()
   expect result.board.total_eighths == 9223372036854775807 and result.changed == ["3"]
   expect result.board.days()[0].eighths == 9223372036854775791
 
-  set_up(updated_board())
+  set_up()
   put_sheet("3", mara, 9223372036854775789, "EXT", "NIGHT")
   expect update() fails stripboard.TooLong {}
 
   // A conflict is reported before the length.
   put_sheet("3", "Cast: 1 = Ines", 9223372036854775789, "EXT", "NIGHT")
   expect update() fails stripboard.Conflict(_)
-  expect saved() == updated_board()
+  expect saved() == directors_board()
 }
 
 test "an update from a folder with no sheets drops no strip" {
-  set_up(updated_board())
+  set_up()
   for number in 1..=4 { fake_folder().remove("{number}.txt") }
   expect update() fails stripboard.NoSheets {}
-  expect saved() == updated_board()
+  expect saved() == directors_board()
 }
 
 test "a board that has been through a spreadsheet is updated, if its strips are UTF-8" {
-  lines = directors_board().lines().map(line => "{line}{"\t".repeat(5 - line.count("\t"))}\r")
+  lines =
+    directors_board(typed_breaks).lines().map(line => "{line}{"\t".repeat(5 - line.count("\t"))}\r")
   contents = "\u{feff}{lines.join("")}".bytes.replace("Mara", concat(["Mar", [0xe9], "a"]))
   set_up(contents)
   expect has_no_news(update())
-  expect saved() == updated_board()
+  expect saved() == directors_board()
 
   set_up(contents.replace("Harbor", concat(["Harb", [0xe9], "or"])))
   expect refusal() == "{path}:7: the line isn't UTF-8"
@@ -258,14 +181,14 @@ test "a note on a strip's line, or a row that isn't a strip, fails the update" {
     ("2\tyellow", "LUNCH\t13:00\tto\t14:00\tpier\n2\tyellow", 9),
   )
 
-  set_up(updated_board().replace(before, after))
+  set_up(directors_board().replace(before, after))
   expect refusal().starts_with("{path}:{number}: expected a strip")
 }
 
 test "case and spaces don't stop a line from being a strip, but it's listed as changed" {
   set_up(directors_board([(11, "04\tPink\t ext \tday\t007")]))
   result = update()
-  expect saved() == updated_board()
+  expect saved() == directors_board()
   expect result.changed == ["4"] and result.added == [] and result.dropped == []
 }
 
@@ -280,12 +203,7 @@ test "a scene with two strips fails the update" {
 }
 
 test "two strips fail the update even if their scene has no sheet" {
-  set_up(
-    updated_board()
-      .replace("2\tyellow\tEXT\tDAY\t3", "9\twhite\tINT\tDAY\t1")
-      .replace("1\twhite\tINT\tDAY\t11", "09\twhite\tINT\tDAY\t1")
-  )
-
+  set_up(directors_board([(9, "9\twhite\tINT\tDAY\t1"), (13, "09\twhite\tINT\tDAY\t1")]))
   expect refusal() == "{path}:13: scene 9 already has a strip on line 9"
 }
 
@@ -293,13 +211,13 @@ const outside = "a strip or a day break can't be outside the [strips] and [eleme
 
 fn with_strip_3_above_the_heading() -> Text {
   strip = "{directors_lines[1]}\n"
-  updated_board().replace(strip, "").replace("[strips]", "{strip}[strips]")
+  directors_board().replace(strip, "").replace("[strips]", "{strip}[strips]")
 }
 
 test "a strip or a day break outside the headings fails the update" {
   (text, number) = each<(Text, Int)>(
     (with_strip_3_above_the_heading(), 4),
-    (updated_board() + "End of day\n", 19),
+    (directors_board() + "End of day\n", 19),
     (with_strip_3_above_the_heading() + "End of day\n", 4),
   )
 
@@ -308,7 +226,7 @@ test "a strip or a day break outside the headings fails the update" {
 }
 
 test "wherever a strip or a day break is moved, it's kept or the update fails at its line" {
-  text = updated_board()
+  text = directors_board()
   var lines = text.lines().map(line => copy line)
   moved = lines.remove(each(7..13))
   at = each(1..=lines.size)
@@ -341,9 +259,9 @@ test "other lines outside the headings are passed over" {
     ("Mara\t1, 2, 3", "Mara\t1\t 2"),
   )
 
-  set_up(updated_board().replace(before, after))
-  expect saved() != updated_board()
-  expect has_no_news(update()) and saved() == updated_board()
+  set_up(directors_board().replace(before, after))
+  expect saved() != directors_board()
+  expect has_no_news(update()) and saved() == directors_board()
 }
 
 test "a strip with a note is no strip outside the headings, so its scene loses its day" {
@@ -355,13 +273,13 @@ test "a strip with a note is no strip outside the headings, so its scene loses i
 }
 
 test "a board that's cut off fails the update" {
-  set_up(directors_board().lines()[..13].join("\n") + each("", "\n"))
+  set_up(directors_board(typed_breaks).lines()[..13].join("\n") + each("", "\n"))
   expect refusal() == "{path}: the [elements] heading is missing"
   expect update() fails BadBoard { line: none, mistake: :no_elements_heading, .. }
 }
 
 test "a free name gets a new board" {
-  set_up()
+  set_up(directors_board(typed_breaks))
   result = update("free")
   expect read_file("free") == new_board()
   expect result.board.days().is_empty() and numbers(result.board.unscheduled()) == result.added
@@ -374,20 +292,20 @@ test "a file that isn't a board isn't updated" {
 }
 
 test "replacing starts again in script order, whatever the director wrote" {
-  set_up(each(directors_board(), directors_board([(10, "Lunch")]), ""))
+  set_up(each(directors_board(typed_breaks), directors_board([(10, "Lunch")]), ""))
   made = stripboard.write(fake_folder().readable, fake_folder(), path, :replace)
   expect saved() == new_board() and made.days().is_empty()
 }
 
 test "the sheets' problems come first" {
-  set_up(each(directors_board(), directors_board([(10, "Lunch")]), "Call the caterer"))
+  set_up(each(directors_board(typed_breaks), directors_board([(10, "Lunch")]), "Call the caterer"))
   put_sheet("4", "Prop: P1 = Key\nCast: 1 = Ines", 5, "INT", "NIGHT")
   expect refusal() == `ID 1 is cast "Mara" in 1.txt, but cast "Ines" in 4.txt`
   expect update() fails stripboard.Conflict(_)
 }
 
 test "a bad Was line, or a second one, fails at its line" {
-  set_up()
+  set_up(directors_board(typed_breaks))
   (lines, number) =
     each<(Str, Int)>(("Was:", 6), ("Was: 8, 9", 6), ("Was: scene 8", 6), ("Was: 8\nWas: 8", 7))
 
@@ -397,49 +315,50 @@ test "a bad Was line, or a second one, fails at its line" {
 }
 
 test "a scene number with a = fails at its line, on a sheet or on the board" {
-  set_up(updated_board())
+  set_up()
   cast = "Cast:1=Mara;Cast:2=Tom"
   Fs.write_file("4.txt", read_file("4.txt").replace("Scene: 4", "Scene:4;{cast}"))
   expect update() fails stripboard.BadSheet { file: "4.txt", line: 1, .. }
 
   put_sheet("4", "Prop: P1 = Key\nWas:8;{cast}", 5, "INT", "NIGHT")
   expect update() fails stripboard.BadSheet { file: "4.txt", line: 6, .. }
-  expect saved() == updated_board()
+  expect saved() == directors_board()
 
-  set_up(updated_board().replace("\n4\tblue", "\n4=A\tblue"))
+  set_up(directors_board().replace("\n4\tblue", "\n4=A\tblue"))
   expect refusal().starts_with("{path}:11: expected a strip")
 }
 
 test "whatever fails, an update leaves the director's board or the updated one" {
-  set_up()
+  set_up(directors_board(typed_breaks))
   is_saved = simulate(() => has_no_news(update())) catch io.Error(_) { false }
-  expect Fs.files[path] == updated_board() or (not is_saved and Fs.files[path] == directors_board())
+  expect Fs.files[path] == directors_board()
+    or (not is_saved and Fs.files[path] == directors_board(typed_breaks))
 }
 
 test "a power cut leaves the director's board or the updated one" {
   put_sheets()
-  fake_folder().save("board", directors_board())
+  fake_folder().save("board", directors_board(typed_breaks))
   Disk.power_loss_after = each(0..10)
   is_saved = has_no_news(update("board")) catch io.Error(_) { false }
   Disk.restart(each(0..10))
-  expect read_file("board") == updated_board()
-    or (not is_saved and read_file("board") == directors_board())
+  expect read_file("board") == directors_board()
+    or (not is_saved and read_file("board") == directors_board(typed_breaks))
 }
 
 test "a board that can't be read, or saved, stays as it was" {
-  set_up()
+  set_up(directors_board(typed_breaks))
   Fs.free_bytes = 0
   expect update() fails io.Error { reason: :full, .. }
   file_details.chmod(path, 0o200)
   expect update() fails io.Error { reason: :denied, .. }
-  expect Fs.files[path] == directors_board()
+  expect Fs.files[path] == directors_board(typed_breaks)
 }
 
 test "several callers can update one board at once" {
   put_sheets()
-  Fs.write_file("board", directors_board())
+  Fs.write_file("board", directors_board(typed_breaks))
   results = simulate(only: [], () => tasks.map([1, 2, 3], _ => update("board")))
-  expect results.all(has_no_news) and read_file("board") == updated_board()
+  expect results.all(has_no_news) and read_file("board") == directors_board()
 }
 
 test "an update doesn't overwrite a file that takes a free name during the call" {
@@ -455,15 +374,15 @@ fn open_in_editor() -> io.File {
 }
 
 test "an update refuses the board while an editor has emptied it to save it" {
-  set_up(updated_board())
+  set_up()
   file = open_in_editor()
   expect refusal().starts_with("{path} isn't a board")
-  file.add(updated_board())
-  expect saved() == updated_board()
+  file.add(directors_board())
+  expect saved() == directors_board()
 }
 
 test "however much of the board an editor has written, an update leaves the schedule" {
-  text = updated_board()
+  text = directors_board()
   set_up(text)
   for written in 0..=text.size {
     file = open_in_editor()
@@ -475,7 +394,7 @@ test "however much of the board an editor has written, an update leaves the sche
 }
 
 test "whenever an editor saves the board during an update, the schedule is kept" {
-  text = updated_board()
+  text = directors_board()
   set_up(text)
   began = Clock.monotonic()
   _ = update()
@@ -513,10 +432,11 @@ fn expect_second_update_to_change_nothing() {
 }
 
 test "a renumbered scene keeps its place and its day" {
-  set_up(updated_board())
+  set_up()
   move_scene_4()
   result = update()
-  expect saved() == updated_board().replace("\n4\tblue", "\n1A\tblue").replace("Key\t4", "Key\t1A")
+  expect saved()
+    == directors_board().replace("\n4\tblue", "\n1A\tblue").replace("Key\t4", "Key\t1A")
   expect numbers(result.board.days()[1].scenes) == ["1A"]
   expect renumberings(result) == ["4 to 1A"]
   expect result.added == [] and result.dropped == [] and result.changed == []
@@ -524,7 +444,7 @@ test "a renumbered scene keeps its place and its day" {
 }
 
 test "renumbered strips are listed in the board's order, and as changed by their new numbers" {
-  set_up(updated_board())
+  set_up()
   io.remove("2.txt")
   io.remove("3.txt")
   put_sheet("5", "{mara}\nWAS: 002", 7, "INT", "NIGHT")
@@ -545,13 +465,8 @@ test "renumbered strips are listed in the board's order, and as changed by their
   expect_second_update_to_change_nothing()
 }
 
-// Returns the updated board's lines up to its first day break, and then these.
-fn after_first_day(lines: [Text]) -> List<Text> {
-  directors_lines[..3] + ["end of day\t1\t21"] + lines
-}
-
 test "of several scenes that could take over a strip, the first in script order does" {
-  set_up(updated_board())
+  set_up()
   io.remove("4.txt")
   put_sheet("4B", "Was: 4", 2, "INT", "NIGHT")
   put_sheet("4A", "Was: 4", 4, "INT", "NIGHT")
@@ -571,7 +486,7 @@ test "of several scenes that could take over a strip, the first in script order 
 }
 
 test "Was has no effect if the scene has a strip, or its earlier number has none" {
-  set_up(updated_board())
+  set_up()
   io.remove("4.txt")
   put_sheet("1", "{mara}\nWas: 4", 11, "INT", "DAY")
   put_sheet("7", "Was: {each(99, 7)}", 2, "EXT", "DAY")
@@ -584,7 +499,7 @@ test "Was has no effect if the scene has a strip, or its earlier number has none
 }
 
 test "a scene that still has a sheet doesn't lose its strip to another" {
-  set_up(updated_board())
+  set_up()
   put_sheet("1A", "Was: 4", 2, "INT", "NIGHT")
 
   // It's kept even if its own sheet says that it had another number.
@@ -604,7 +519,7 @@ test "a scene that still has a sheet doesn't lose its strip to another" {
 }
 
 test "when two scenes swap numbers, each strip stays with its number" {
-  set_up(updated_board())
+  set_up()
   put_sheet("3", "Prop: P1 = Key\nWas: 4", 5, "INT", "NIGHT")
   put_sheet("4", "{mara}\nWas: 3", 18, "EXT", "NIGHT")
   result = update()
@@ -630,7 +545,7 @@ test "a comment that names a renumbered scene keeps its text" {
 }
 
 test "Was changes nothing on a new or replaced board" {
-  set_up(updated_board())
+  set_up()
   move_scene_4("")
   without = stripboard.write(fake_folder().readable, fake_folder(), ".without")
   put_sheet("1A", "Prop: P1 = Key\nWas: 4", 5, "INT", "NIGHT")
