@@ -1,11 +1,12 @@
-// Which files are boards, for files that are put together from parts that do and don't make one.
+// Which files are boards. Most of these files are put together from parts that do and don't make
+// one.
 
 import grants { fake_folder }
 import io
-import stripboard
+import stripboard { BadSheet }
 import system { FakeDisk }
-import ./helpers/disk { put_sheet, read_file, read_folder }
-import ./helpers/text { line_breaks, sheet_text }
+import ./helpers/disk { put_sheet, read_file, read_folder, scene_numbers, write_board }
+import ./helpers/text { line_breaks, sheet_text, spreadsheet_board }
 
 with Fs, Disk, FileInfo, FileControl = FakeDisk.new()
 
@@ -31,8 +32,7 @@ fn expect_board(contents: [u8], is_board: Bool) {
   put_sheet("1")
   Fs.write_file("old", contents)
   is_passed_over = (read_folder().total_eighths == 8) catch e {
-    expect e is stripboard.BadSheet { file: "old", .. }
-      or e is io.Error { path: "old", reason: :not_utf8, .. }
+    expect e is BadSheet { file: "old", .. } or e is io.Error { path: "old", reason: :not_utf8, .. }
     false
   }
 
@@ -72,4 +72,22 @@ test "a board's first line may have any amount of padding" {
   start = "stripboard 1".pad_end((1 << each(10, 12, 13, 16, 17)) + each(-3..=16), '\t')
   expect_board("{start}\u{2028}{sheet}", true)
   expect_board("{start}\u{2026}\n", false)
+}
+
+test "a sheet that mentions a board is still a sheet" {
+  Fs.write_file("stripboard 1", "# stripboard 1\n" + sheet_text("1"))
+  expect scene_numbers() == ["1"]
+}
+
+test "a board that has been through a spreadsheet isn't a sheet" {
+  put_sheet("1")
+  Fs.write_file("old.txt", spreadsheet_board())
+  made = write_board()
+  expect made.strips().size == 1 and made.total_eighths == 8
+}
+
+test "a file that only begins like a board is a bad sheet" {
+  put_sheet("1")
+  Fs.write_file("old.txt", "stripboard 10\n")
+  expect write_board() fails BadSheet { file: "old.txt", line: 1, .. }
 }

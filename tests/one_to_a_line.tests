@@ -1,17 +1,50 @@
 // A value runs to the end of its line, so whatever else is typed there must be refused and not
 // taken for a part of it.
 
-import stripboard
+import stripboard { BadSheet }
 import system { FakeDisk }
-import ./helpers/disk { put_sheet, read_folder }
+import ./helpers/disk { put_sheet, read_folder, write_board }
 import ./helpers/text { OnOneLine }
 
 with Fs, Disk, FileInfo, FileControl = FakeDisk.new()
 
+test "a line with two elements, or with a comment after its element, is a bad sheet" {
+  line = each(
+    "Cast: 1 = Mara, 2 = Tom",
+    "Cast: 1 = Mara Prop: P1 = Key",
+    "Prop: P1 = Sign A=B",
+    "Cast: 1 = Mara # lead",
+    "Cast: 1 = Mara #lead",
+    "Cast: 1 = Mara #",
+    "Cast: 1 = Guard # 2",
+    "Cast: 1 = # to be cast",
+  )
+
+  put_sheet("1", line)
+  expect write_board() fails BadSheet { file: "1.txt", line: 5, .. }
+  expect Fs.files.keys() == ["1.txt"]
+}
+
+test "a name may have a # before a digit or inside a word, and a comment may have a =" {
+  lines = [
+    "# lead = Mara",
+    "Cast: 7 = Guard #2",
+    "Cast: 8 = #1 Fan",
+    "Prop: P1 = Key: brass, #2",
+    "Prop: P2 = C# tuning fork",
+  ]
+
+  put_sheet("1", lines.join("\n"))
+  rows = write_board().element_table()
+  expect rows.map(row => "{row.element.id} {row.element.name}")
+    == ["7 Guard #2", "8 #1 Fan", "P1 Key: brass, #2", "P2 C# tuning fork"]
+  expect rows.all(row => row.scenes == ["1"])
+}
+
 // Returns the names on the board of one sheet, or none if its fifth line is refused.
 fn names_from(line: Str) -> List<Text>? {
   put_sheet("1", line)
-  board = read_folder() catch stripboard.BadSheet { line: 5, .. } { return none }
+  board = read_folder() catch BadSheet { line: 5, .. } { return none }
 
   board.element_table().map(row => row.element.name)
 }
@@ -43,7 +76,7 @@ fn expect_no_line_to_take(extra: Str) {
     var lines = copy every_kind_of_line
     lines[at] += extra
     Fs.write_file("1.txt", lines.join("\n"))
-    _ = read_folder() catch stripboard.BadSheet(e) {
+    _ = read_folder() catch BadSheet(e) {
       expect e.line == at + 1
       continue
     }

@@ -29,3 +29,19 @@ pub fn message_of<T, E: Shown>(call: fn() -> T fails E) -> Text {
   _ = call() catch problem { return "{problem}" }
   "accepted"
 }
+
+// A board whose lines are padded to five fields and end with CR, with an accent in Latin-1.
+pub fn spreadsheet_board() -> List<u8> {
+  lines = [
+    "stripboard 1\t\t\t\t",
+    "total eighths\t3\t\t\t",
+    "\t\t\t\t",
+    "[strips]\t\t\t\t",
+    "9\twhite\tINT\tDAY\t3",
+    "\t\t\t\t",
+    "[elements]\t\t\t\t",
+    "1\tcast\tRen",
+  ]
+
+  concat([lines.join("\r"), [0xe9], "e\t9\t\r"])
+}
