@@ -1,5 +1,4 @@
-// Which files are boards. Most of these files are put together from parts that do and don't make
-// one.
+// Which files are boards, and are passed over among the sheets.
 
 import grants { fake_folder }
 import io

@@ -3,7 +3,8 @@
 
 import stripboard { BadSheet }
 import system { FakeDisk }
-import ./helpers/disk { put_sheet, read_folder, write_board }
+import ./helpers/directors_board { directors_board, path, refusal, saved, set_up, update }
+import ./helpers/disk { put_sheet, read_file, read_folder, write_board }
 import ./helpers/text { OnOneLine }
 
 with Fs, Disk, FileInfo, FileControl = FakeDisk.new()
@@ -120,4 +121,18 @@ test "a name is refused just if it's blank, or could hide an element or a commen
 
   names = names_from("Prop: 1 ={before}{keys.map(key => key.typed).join("")}{after}")
   expect names?.size == if is_refused { none } else { 1 }
+}
+
+test "a scene number with a = fails at its line, on a sheet or on the board" {
+  set_up()
+  cast = "Cast:1=Mara;Cast:2=Tom"
+  Fs.write_file("4.txt", read_file("4.txt").replace("Scene: 4", "Scene:4;{cast}"))
+  expect update() fails BadSheet { file: "4.txt", line: 1, .. }
+
+  put_sheet("4", "Prop: P1 = Key\nWas:8;{cast}", 5, "INT", "NIGHT")
+  expect update() fails BadSheet { file: "4.txt", line: 6, .. }
+  expect saved() == directors_board()
+
+  set_up(directors_board().replace("\n4\tblue", "\n4=A\tblue"))
+  expect refusal().starts_with("{path}:11: expected a strip")
 }

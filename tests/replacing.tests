@@ -6,6 +6,7 @@ import io
 import stripboard { Board }
 import system { FakeDisk }
 import tasks
+import ./helpers/directors_board { directors_board, new_board, path, saved, set_up, typed_breaks }
 import ./helpers/disk {
   expect_notes_to_survive_a_race, put_sheet, read_file, read_folder, write_board,
 }
@@ -144,4 +145,10 @@ test "several callers can replace one board at once" {
   }))
 
   expect made.any(board => read_file("board") == board_file.render(board))
+}
+
+test "replacing starts again in script order, whatever the director wrote" {
+  set_up(each(directors_board(typed_breaks), directors_board([(10, "Lunch")]), ""))
+  made = stripboard.write(fake_folder().readable, fake_folder(), path, :replace)
+  expect saved() == new_board() and made.days().is_empty()
 }
